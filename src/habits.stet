@@ -1,0 +1,63 @@
+// How a keeper works: the four things that a rival can copy.
+import ./clock
+
+pub const ration_mm = 15  // A night's water, if it were all poured at once.
+pub const columns = 10    // A keeper waters one column of cells in each step.
+pub const round_minutes = columns * clock.step_minutes
+
+pub type Layer = Int where 1 <= it <= 15  // At most the whole ration.
+pub type Rest = Int where 0 <= it <= 840  // At most the whole night.
+pub type Wall = Int where 0 <= it <= 6
+pub type Bed = clay | straw
+
+pub data Habits {
+  layer: Layer,  // Millimetres poured in each round of the pool.
+  rest: Rest,    // Minutes between rounds.
+  wall: Wall,    // Metres.
+  bed: Bed,
+}
+
+pub type Habit = layer | rest | wall | bed
+
+pub fn Habits.differs(self, other: Habits, habit: Habit) -> Bool {
+  match habit {
+    :layer => @layer != other.layer
+    :rest => @rest != other.rest
+    :wall => @wall != other.wall
+    :bed => @bed != other.bed
+  }
+}
+
+pub fn Habits.copying(self, other: Habits, habit: Habit) -> Habits {
+  claim not result.differs(other, habit)
+  claim every kept: Habit { kept == habit or not result.differs(self, kept) }
+
+  match habit {
+    :layer => Habits { ..self, layer: other.layer }
+    :rest => Habits { ..self, rest: other.rest }
+    :wall => Habits { ..self, wall: other.wall }
+    :bed => Habits { ..self, bed: other.bed }
+  }
+}
+
+pub fn Habits.describe(self, habit: Habit) -> Text {
+  match habit {
+    :layer => if @layer == ration_mm { "{@layer} mm flood" } else { "{@layer} mm layers" }
+    :rest => if @rest == 0 { "nonstop rounds" } else { "{@rest} min rests" }
+    :wall => if @wall == 0 { "open horizon" } else { "{@wall} m wall" }
+    :bed => "{@bed.name} bed"
+  }
+}
+
+pub data Pour { column: Int, mm: Int }
+
+// What the keeper pours during this step. Rounds go back and forth until the ration is used up.
+pub fn Habits.pour_at(self, step: Size) -> Pour? {
+  minute = step * clock.step_minutes
+  period = round_minutes + @rest
+  round = minute / period
+  along = minute % period / clock.step_minutes
+  mm = min(@layer, ration_mm - round * @layer)
+  if along >= columns or mm <= 0 { return none }
+  Pour { column: if round % 2 == 0 { along } else { columns - 1 - along }, mm }
+}

@@ -1,0 +1,32 @@
+fn mm_in_column(habits: Habits, column: Int, steps: Int) -> Int {
+  var total = 0
+  for step in 0..steps {
+    if habits.pour_at(step) is some(pour) and pour.column == column { total += pour.mm }
+  }
+
+  total
+}
+
+test "a flood is over in one round" {
+  flood = Habits { layer: 15, rest: 0, wall: 2, bed: :clay }
+  expect flood.pour_at(9) == Pour { column: 9, mm: 15 }
+  expect flood.pour_at(each(10..clock.steps)) is none
+}
+
+test "a keeper rests, and then works back the other way" {
+  habits = Habits { layer: 10, rest: 30, wall: 2, bed: :clay }
+  expect habits.pour_at(14) is none
+  expect habits.pour_at(15) == Pour { column: 9, mm: 5 }
+}
+
+test "given time, every column gets exactly the ration" (habits: Habits) {
+  for column in 0..columns {
+    expect mm_in_column(habits, column, 20 * clock.steps) == ration_mm
+  }
+}
+
+test "habits in words" {
+  habits = Habits { layer: 2, rest: 0, wall: 3, bed: :straw }
+  expect Habit.all.map(habit => habits.describe(habit)).join(", ")
+    == "2 mm layers, nonstop rounds, 3 m wall, straw bed"
+}
