@@ -2,7 +2,7 @@
 // joules, so the books balance exactly. A thousand grams lie a millimetre deep.
 
 pub const freezing_joules = 334  // Released by each gram that freezes.
-const vapor_joules = 2500        // Carried off by each gram that evaporates.
+pub const vapor_joules = 2500    // Carried off by each gram that evaporates.
 
 // Heat capacities, in joules for each degree.
 const gram_of_water = 4.186
