@@ -2,7 +2,7 @@
 
 ## Open questions about the spec
 - **When is "dawn"?** A wall can only hold off the sun if the sun gets a turn. So the sun rises at
-  06:00 and the harvests are weighed at 08:00.
+  06:00 and the harvests are weighed at 08:30.
 - **Does the user's keeper get a fifth pool?** The spec has four pools, so no: they take a rival's.
 - **Who wins a tie?** Everyone with the heaviest harvest, to the kilo that the scales show. If
   nobody has a kilo of ice, nobody wins and nobody copies.

@@ -5,7 +5,7 @@ pub const freezing_joules = 334  // Released by each gram that freezes.
 pub const vapor_joules = 2500    // Carried off by each gram that evaporates.
 
 // Heat capacities, in joules for each degree.
-const gram_of_water = 4.186
+pub const gram_of_water = 4.186
 const gram_of_ice = 2.1
 const skin_of_bed = 12_000.0  // The top of the bed follows the water's temperature.
 

@@ -1,7 +1,7 @@
-// A night runs from dusk at 18:00 to the weighing at 08:00, in steps of six minutes.
+// A night runs from dusk at 18:00 to the weighing at 08:30, in steps of six minutes.
 
 pub const step_minutes = 6
-pub const steps = 140
+pub const steps = 145
 pub const sunrise = 120  // The step at 06:00.
 const dusk_minutes = 18 * 60
 
@@ -14,4 +14,4 @@ pub fn time_after(step: Int) -> Text {
 expect time_after(0) == "18:00"
 expect time_after(61) == "00:06"
 expect time_after(sunrise) == "06:00"
-expect time_after(steps) == "08:00"
+expect time_after(steps) == "08:30"

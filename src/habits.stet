@@ -6,7 +6,7 @@ pub const columns = 10    // A keeper waters one column of cells in each step.
 pub const round_minutes = columns * clock.step_minutes
 
 pub type Layer = Int where 1 <= it <= 15  // At most the whole ration.
-pub type Rest = Int where 0 <= it <= 840  // At most the whole night.
+pub type Rest = Int where 0 <= it <= 870  // At most the whole night.
 pub type Wall = Int where 0 <= it <= 6
 pub type Bed = clay | straw
 

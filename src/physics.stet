@@ -1,25 +1,24 @@
 // How fast heat and water pass between a cell and its surroundings. This only proposes amounts:
 // the cell books whatever it's given, so no slip here can unbalance it.
-import ./cell { Cell, Exchange, vapor_joules }
+import ./cell { Cell, Exchange, gram_of_water, vapor_joules }
 import ./clock
 import ./habits { Habits, Wall }
 import ./weather { Conditions }
 
 const step_seconds = F64(clock.step_minutes * 60)
 const emissivity = 0.96
-const sunlight_absorbed = 0.8
-const sun_bearing = 0.7  // The winter sun rises slantwise to the wall, which shortens its shadow.
+const sunlight_absorbed = 0.9
 const psychrometric = 0.62  // Hectopascals of vapor that carry as much heat as a degree of air.
 
 // Straw keeps the ground's warmth out, and drinks.
 table ground_watts_per_degree(bed: habits.Bed) -> F64 {
   :clay  => 3.0
-  :straw => 0.8
+  :straw => 1.0
 }
 
 table grams_soaking(bed: habits.Bed) -> Int {
   :clay  => 0
-  :straw => 45
+  :straw => 35
 }
 
 // The share of the sky that can be seen from the middle of a row. Row 0 lies at the wall's foot.
@@ -31,7 +30,7 @@ pub fn sky_seen(wall: Wall, row: Int) -> F64 {
 // The share of a row that lies outside the wall's shadow.
 pub fn sunlit(wall: Wall, row: Int, sun: F64) -> F64 {
   if sun <= 0.0 { return 0.0 }
-  shadow = F64(wall) * sun_bearing / sun.to_radians().tan()
+  shadow = F64(wall) / sun.to_radians().tan()
   (F64(row + 1) - shadow).clamp(0.0, 1.0)
 }
 
@@ -57,6 +56,13 @@ pub fn exchange(cell: Cell, row: Int, keeper: Habits, now: Conditions) -> Exchan
     evaporating: joules(vapor_watts) / vapor_joules,
     soaking: grams_soaking(keeper.bed),
   }
+}
+
+// How many joules each gram in the jar gives to the air in a step. The jar is unglazed, and cools
+// fast, though never below freezing.
+pub fn jar_cooling(joules_per_gram: Int, now: Conditions) -> Int {
+  is_warmer = F64(joules_per_gram - 1) >= gram_of_water * max(now.air, 0.0)
+  if is_warmer { 1 } else { 0 }
 }
 
 // Watts that a black square metre radiates, by Stefan and Boltzmann.

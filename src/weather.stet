@@ -7,7 +7,7 @@ import ./clock
 // share of the sky that's covered, and `wind` is in metres a second.
 pub table Kind | title: Str        | low: F64 | ground: F64 | cloud: F64 | wind: F64 {
   clear        | "clear and still" | 0.9      | 5.0         | 0.0        | 0.5
-  cloudy       | "cloudy"          | 0.7      | 3.0         | 0.74       | 0.6
+  cloudy       | "cloudy"          | 0.7      | 3.0         | 0.68       | 0.6
   windy        | "a dry wind"      | 1.6      | 4.0         | 0.08       | 3.2
   bitter       | "bitter cold"     | -3.0     | 1.0         | 0.0        | 0.7
   patchy       | "broken cloud"    | 0.6      | 6.0         | 0.36       | 1.0
@@ -16,13 +16,16 @@ pub table Kind | title: Str        | low: F64 | ground: F64 | cloud: F64 | wind:
 // The weather during one step. `sun` is its height above the horizon, in degrees.
 pub data Conditions { air: F64, ground: F64, cloud: F64, wind: F64, sun: F64 }
 
-pub data Weather { kind: Kind, steps: List<Conditions> } where steps.size == clock.steps
+// `dust` seeds where the specks fall that start the ice.
+pub data Weather { kind: Kind, dust: u64, steps: List<Conditions> } where steps.size == clock.steps
+
+pub type NightNumber = Int where it >= 1
 
 const evening_warmth = 6.0  // How much warmer the air is at dusk than at sunrise.
 const sun_degrees_per_step = 1.2
 
 // The first night is clear and the second cloudy. The seed chooses the rest.
-pub fn forecast(seed: Int, night: Int) -> Weather {
+pub fn forecast(seed: Int, night: NightNumber) -> Weather {
   var rng = random.stream(seed, night)
   kind: Kind = match night {
     1 => :clear
@@ -34,7 +37,7 @@ pub fn forecast(seed: Int, night: Int) -> Weather {
   cloud_phase = tau * rng.float()
   wind_phase = tau * rng.float()
   steps = List.filled_by(clock.steps, step => {
-    swell = (F64(step) / 13.0 + cloud_phase).sin()
+    swell = 0.8 * (F64(step) / 13.0 + cloud_phase).sin()
     Conditions {
       air: low + warmth_above_low(step),
       ground: kind.ground,
@@ -44,7 +47,7 @@ pub fn forecast(seed: Int, night: Int) -> Weather {
     }
   })
 
-  Weather { kind, steps }
+  Weather { kind, dust: rng.next(), steps }
 }
 
 // Deals the kinds like a pack of cards, with the two that opened the season last in each deal.

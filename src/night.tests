@@ -1,0 +1,31 @@
+import ./habits { Habits }
+import ./keeper { rivals }
+import ./weather { Conditions, forecast }
+
+fn winners(night: Night) -> List<Int> { [0, 1, 2, 3].filter(at => night.has_won(at)) }
+
+test "the thin pourer wins the first night" {
+  night = Night.play(forecast(1, 1), rivals)
+  expect winners(night) == [1]
+  expect night.champion() == 1
+}
+
+test "changing pools changes no harvest" {
+  forward = Night.play(forecast(1, 1), rivals).runs.map(run => run.kilos)
+  backward = Night.play(forecast(1, 1), rivals.reversed()).runs.map(run => run.kilos)
+  expect backward == forward.reversed()
+}
+
+test "a tie has two winners, and the leftmost is copied" {
+  night = Night.play(forecast(1, 1), [rivals[0], rivals[1], rivals[2], rivals[1]])
+  expect winners(night) == [1, 3]
+  expect night.champion() == 1
+}
+
+test "nobody wins a night too warm for ice" {
+  mild = forecast(1, 2)
+  warm = Weather { ..mild, steps: mild.steps.map(now => Conditions { ..now, air: 15.0 }) }
+  night = Night.play(warm, rivals)
+  expect winners(night) == []
+  expect night.champion() is none
+}

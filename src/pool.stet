@@ -1,0 +1,114 @@
+// A keeper's pool and jar. The cells are shallow basins, so water stays where it's poured, but ice
+// creeps from one to the next.
+import random
+import ./cell { Amount, Cell, freezing_joules }
+import ./habits { Habits, Pour, columns, ration_mm }
+import ./physics
+import ./weather { Conditions, Weather }
+
+pub const rows = 10
+pub const cell_count = rows * columns
+pub const ration_grams = ration_mm * 1000 * cell_count
+const qanat_warmth = 54  // Joules in each gram that the jar is filled with, which is at 13 °C.
+
+pub type Pool {
+  pub readonly cells: List<Cell>,  // Row by row, starting at the wall.
+  pub readonly jar: Amount = ration_grams,
+  pub readonly jar_warmth: Int = qanat_warmth,  // Joules in each gram.
+  pub readonly jar_to_air: Int = 0,
+}
+  claim ration_grams == @jar + @cells.sum(each => each.poured)
+  claim ration_grams * qanat_warmth
+    == @jar * @jar_warmth + @jar_to_air + @cells.sum(each => each.from_jar)
+
+// The whole ration is somewhere, to the gram.
+pub proof fn water_balances(pool: Pool) {
+  claim 1_500_000
+    == pool.jar
+      + pool.cells.sum(each => each.water)
+      + pool.cells.sum(each => each.ice)
+      + pool.cells.sum(each => each.evaporated)
+      + pool.cells.sum(each => each.soaked)
+}
+
+// The heat in the jar and the pool is what came in, less what went out, to the joule.
+pub proof fn heat_balances(pool: Pool) {
+  claim pool.jar * pool.jar_warmth + pool.cells.sum(each => each.warmth - 334 * each.ice)
+    == 1_500_000 * 54
+      + pool.cells.sum(each => each.from_air + each.from_ground + each.from_sun)
+      - pool.cells.sum(each => each.to_sky + each.to_vapor)
+      - pool.jar_to_air
+}
+
+pub fn Pool.at_dusk() -> Pool { Pool { cells: List.filled(cell_count, Cell.dry()) } }
+
+pub fn Pool.total(self, amount: fn(Cell) -> Int) -> Int { @cells.sum(amount) }
+
+pub fn Pool.ice(self) -> Int { @cells.sum(each => each.ice) }
+
+// The pool at dusk, and after each step of the night.
+pub fn live_through(weather: Weather, keeper: Habits) -> List<Pool> {
+  claim result.size == weather.steps.size + 1
+
+  specks = scatter_dust(weather.dust)
+  var pool = Pool.at_dusk()
+  var history: List<Pool> = [pool]
+  for step, now in weather.steps {
+    if keeper.pour_at(step) is some(pour) { pool.pour(pour) }
+    pool.exchange(keeper, now, specks)
+    history.push(pool)
+  }
+
+  history
+}
+
+fn Pool.pour(edit self, pour: Pour) {
+  grams = pour.mm * 1000
+  for row in 0..rows {
+    @jar -= grams
+    @cells[row * columns + pour.column].pour(grams, grams * @jar_warmth)
+  }
+}
+
+fn Pool.exchange(edit self, keeper: Habits, now: Conditions, specks: [Speck]) {
+  // Found first, so that ice creeps at most one cell in a step, in any direction.
+  seeded = List.filled_by(@cells.size, at => has_seed(@cells, at, specks[at]))
+  for at in 0..@cells.size {
+    flow = physics.exchange(@cells[at], at / columns, keeper, now)
+    @cells[at].exchange(flow, seeded[at])
+  }
+
+  cooling = physics.jar_cooling(@jar_warmth, now)
+  @jar_warmth -= cooling
+  @jar_to_air += cooling * @jar
+}
+
+// What it takes to start the ice in a cell: to be this cold, or to have a neighbor with this many
+// grams of ice.
+data Speck { freezes_at: F64, needs_beside: Int }
+
+fn scatter_dust(seed: u64) -> List<Speck> {
+  var rng = random.new(seed)
+  var specks = List.filled_by(cell_count, at => Speck {
+    freezes_at: if at < 3 { -0.1 } else { -2.5 - rng.float() },
+    needs_beside: rng.between(100, 450),
+  })
+
+  rng.shuffle(edit specks)
+  specks
+}
+
+fn has_seed(cells: [Cell], at: Int, speck: Speck) -> Bool {
+  cells[at].ice > 0
+    or cells[at].celsius() <= speck.freezes_at
+    or neighbors(at).any(other => cells[other].ice >= speck.needs_beside)
+}
+
+pub fn neighbors(at: Int) -> List<Int> {
+  var found = List<Int>()
+  if at >= columns { found.push(at - columns) }
+  if at % columns > 0 { found.push(at - 1) }
+  if at % columns < columns - 1 { found.push(at + 1) }
+  if at < cell_count - columns { found.push(at + columns) }
+  found
+}
