@@ -1,4 +1,3 @@
-import ./habits { Habits }
 import ./keeper { rivals }
 import ./weather { Conditions, forecast }
 
