@@ -9,3 +9,14 @@ pub const rivals: List<Keeper> = [
   Keeper { name: "Kaveh", habits: Habits { layer: 5, rest: 150, wall: 6, bed: :clay } },
   Keeper { name: "Golnar", habits: Habits { layer: 2, rest: 120, wall: 1, bed: :straw } },
 ]
+
+// The rivals, with the user's keeper in the pool of the one who has that name, or else in the last.
+pub fn lineup_with(entrant: Keeper) -> List<Keeper> {
+  claim result.size == 4 and result.has(entrant)
+  claim result.count(keeper => keeper.name == entrant.name) == 1
+
+  var keepers = copy rivals
+  at = keepers.find_where(rival => rival.name == entrant.name) else keepers.size - 1
+  keepers[at] = entrant
+  keepers
+}

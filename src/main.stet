@@ -1,6 +1,7 @@
 import cli
 import io
-import ./keeper { rivals }
+import ./habits { Bed, Habits, Layer, Rest, Wall }
+import ./keeper { Keeper, lineup_with, rivals }
 import ./season { Season }
 import ./weather { NightNumber }
 
@@ -8,14 +9,47 @@ import ./weather { NightNumber }
 data Options {
   nights: NightNumber = 4,  // how many nights to play
   seed: Int = 1,            // chooses the weather
+  keeper: Name?,            // enter a keeper of your own
+  layer: Layer?,            // how deep your keeper pours in each round, or else 3
+  rest: Rest?,              // how long your keeper rests between rounds, or else 60
+  wall: Wall?,              // how tall your keeper's wall is, or else 3
+  bed: Bed?,                // what lines your keeper's pool, or else clay
+}
+  where keeper is not none or (layer is none and rest is none and wall is none and bed is none),
+    "--layer, --rest, --wall and --bed need a --keeper"
+
+Options is cli.Cli {
+  nights as "-n --nights N",
+  seed as "--seed N",
+  keeper as "--keeper NAME",
+  layer as "--layer MM",
+  rest as "--rest MINUTES",
+  wall as "--wall METRES",
+  bed as "--bed"
 }
 
-Options is cli.Cli { nights as "-n --nights N", seed as "--seed N" }
+type Name = Text where is_name(it), "needs a name that can be printed"
 
 const program = "ice-before-sunrise"
 
+fn is_name(text: Str) -> Bool {
+  not text.is_blank() and not text.char_list().any(letter => letter.is_unsafe_to_print())
+}
+
+fn Options.lineup(self) -> List<Keeper> {
+  name = @keeper else return rivals
+  habits = Habits {
+    layer: @layer else 3,
+    rest: @rest else 60,
+    wall: @wall else 3,
+    bed: @bed else :clay,
+  }
+
+  lineup_with(Keeper { name: name.trim(), habits })
+}
+
 fn run(options: Options) {
-  var season = Season.new(options.seed, rivals)
+  var season = Season.new(options.seed, options.lineup())
   for _ in 0..options.nights { io.write_stdout("{season.play_night().text()}\n") }
 }
 
