@@ -1,0 +1,25 @@
+test "every stroke has whole points, and enough of them" {
+  for code in 0..256 {
+    strokes = alphabet.strokes(Char(u8(code))) else continue
+    for stroke in strokes.words() {
+      expect stroke.trim_prefix("~").size % 2 == 0
+      expect points_of(stroke).size >= if stroke.starts_with("~") { 3 } else { 2 }
+    }
+  }
+}
+
+expect can_write("The quick brown fox jumps over the lazy dog: 0123456789, +0.9°C, 21%!")
+expect can_write("THE QUICK BROWN FOX JUMPS OVER THE LAZY DOG'S")
+
+test "wrapping keeps every word, and stays in the box" {
+  note = "144 kg short. Morning melted 155 kg. Stealing Shirin's 4 m wall."
+  lines = Hand {}.wrap(note, 150.0)
+  expect lines.size > 2 and lines.join(" ") == note
+  expect lines.all(line => Hand {}.width(line) <= 150.0)
+  expect Hand {}.paragraph(note, point(0.0, 0.0), 150.0, 20.0).size == 12
+}
+
+test "a name in another script is typed in one piece, and markup in it is only text" {
+  expect pieces("Taking بی بی's wall") == ["Taking", "بی بی's", "wall"]
+  expect not Hand {}.write("<script>", point(0.0, 0.0)).text().contains("<script")
+}
