@@ -1,12 +1,16 @@
 import cli
 import io
+import markup
 import ./habits { Bed, Habits, Layer, Rest, Wall }
 import ./keeper { Keeper, lineup_with, rivals }
+import ./notebook/film
+import ./notebook/reel
 import ./season { Season }
 import ./weather { NightNumber }
 
 // Rival ice keepers freeze desert pools, and steal each other's methods.
 data Options {
+  folder: cli.File?,        // where to save the notebook, or else in ./notebook
   nights: NightNumber = 4,  // how many nights to play
   seed: Int = 1,            // chooses the weather
   keeper: Name?,            // enter a keeper of your own
@@ -19,6 +23,7 @@ data Options {
     "--layer, --rest, --wall and --bed need a --keeper"
 
 Options is cli.Cli {
+  folder as "FOLDER",
   nights as "-n --nights N",
   seed as "--seed N",
   keeper as "--keeper NAME",
@@ -29,8 +34,6 @@ Options is cli.Cli {
 }
 
 type Name = Text where is_name(it), "needs a name that can be printed"
-
-const program = "ice-before-sunrise"
 
 fn is_name(text: Str) -> Bool {
   not text.is_blank() and not text.char_list().any(letter => letter.is_unsafe_to_print())
@@ -48,14 +51,34 @@ fn Options.lineup(self) -> List<Keeper> {
   lineup_with(Keeper { name: name.trim(), habits })
 }
 
+// Only one night is in memory at a time, so a season can be as long as the disk allows.
 fn run(options: Options) {
+  folder: Path = options.folder?.path() else "notebook"
+  io.make_folders(folder)
   var season = Season.new(options.seed, options.lineup())
-  for _ in 0..options.nights { io.write_stdout("{season.play_night().text()}\n") }
+  io.save_with("{folder}/film.svg", add => {
+    add(film.opening())
+    var poster: Html = ""
+    for pages_before in 0..options.nights {
+      page = season.play_night()
+      Console.print(page.text())
+      shots = film.shoot(page)
+      if pages_before == 0 { poster = shots.still(reel.frames - 1) }
+
+      add(shots.playing(pages_before))
+      io.save("{folder}/dawn-{page.number}.svg", film.still(shots, reel.frames - 1), durable: false)
+    }
+
+    add(reel.projector(options.nights, poster))
+    add(film.closing)
+  })
+
+  Console.print("Open {options.folder?.text() else "notebook"}/film.svg in a browser to watch.")
 }
 
 fn main() -> u8 {
-  options = cli.read<Options>(program) catch e { return cli.report(e) }
-  run(options) catch e { return io.report(1, "{program}: {e}") }
+  options = cli.read<Options>("ice-before-sunrise") catch e { return cli.report(e) }
+  run(options) catch e { return io.report(1, "ice-before-sunrise: {e}") }
 
   0
 }

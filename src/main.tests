@@ -1,5 +1,5 @@
 // These tests run the real main on a simulated machine.
-import server/scenarios { run_command }
+import server/scenarios { read_file, run_command, write_file }
 
 fn with_tool(scene: fn()) { scenarios.run(main, autostart: false, scene) }
 
@@ -48,3 +48,21 @@ test "a keeper that can't be is refused" with scenarios {
 }
 
 expect is_name("شیرین") and not is_name("two\nlines")
+
+test "the film and a page for each dawn are saved" with scenarios {
+  with_tool(() => {
+    expect run_command("out -n 2").stdout.ends_with("Open out/film.svg in a browser to watch.\n")
+    saved = read_file("out/film.svg") else panic("no film")
+    expect saved.starts_with("<svg ") and saved.ends_with("</svg>\n")
+    expect saved.contains("begin='0s;film.end' dur='54000ms'")
+    expect read_file("out/dawn-2.svg") is some(page) and page.contains("Night 2: cloudy")
+  })
+}
+
+test "a folder that can't be made is reported" with scenarios {
+  with_tool(() => {
+    write_file("taken", "")
+    ran = run_command("taken")
+    expect ran.exit_code == 1 and ran.stderr.starts_with("ice-before-sunrise: \"taken\"")
+  })
+}

@@ -68,3 +68,9 @@ fn warmth_above_low(step: Int) -> F64 {
     3.0 * (1.0 - (3.0 * pi * (through - 1.0)).cos())
   }
 }
+
+pub fn degrees(celsius: F64) -> Text {
+  "{if celsius < 0.0 { "-" } else { "+" }}{celsius.abs().to_fixed(1)}°C"
+}
+
+expect degrees(0.86) == "+0.9°C" and degrees(-3.0) == "-3.0°C"

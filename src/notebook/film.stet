@@ -1,0 +1,70 @@
+// Turns a page of the season into a reel, and reels into SVG files.
+import markup
+import /src/clock
+import /src/season { Page }
+import /src/weather { degrees }
+import ./hand { Hand }
+import ./layout { margin_left, page_height, page_width, square, weighing }
+import ./pen { point }
+import ./pools
+import ./reel { Reel }
+
+pub fn shoot(page: Page) -> Reel {
+  var film = Reel.new()
+  draw_heading(edit film, page)
+  pools.draw(edit film, page.night)
+  film
+}
+
+// What every file starts with: blank graph paper.
+pub fn opening() -> Text {
+  svg: Html = """
+    <svg xmlns='http://www.w3.org/2000/svg' viewBox='0 0 {page_width} {page_height}' fill='none' stroke-linecap='round' stroke-linejoin='round'>
+    <title>Ice Before Sunrise</title>
+    {graph_paper()}
+
+    """
+  svg.xml()
+}
+
+pub const closing = "</svg>\n"
+
+pub fn still(film: Reel, frame: Int) -> Text { "{opening()}{film.still(frame).xml()}{closing}" }
+
+fn graph_paper() -> Html {
+  var thin = "", thick = ""
+  for line in 1..72 {
+    at = F64(line) * square
+    edit ruling = if line % 5 == 0 { thick } else { thin }
+    ruling.add(pen.dash(point(at, 0.0), 0.0, page_height))
+    if at < page_height { ruling.add(pen.dash(point(0.0, at), page_width, 0.0)) }
+  }
+
+  margin = pen.dash(point(margin_left, 0.0), 0.0, page_height)
+    + pen.dash(point(margin_left + 4.0, 0.0), 0.0, page_height)
+  Html.join([
+    pen.wash(pen.box(point(0.0, 0.0), page_width, page_height), :paper),
+    pen.stroke(thin, :grid, 0.6, 0.36),
+    pen.stroke(thick, :grid, 1.0, 0.42),
+    pen.stroke(margin, :red, 1.0, 0.5),
+  ])
+}
+
+fn draw_heading(edit film: Reel, page: Page) {
+  weather = page.night.weather
+  film.show(
+    Hand { size: 24.0 }.write("Night {page.number}: {weather.kind.title}", point(40.0, 56.0), 580.0)
+  )
+  film.show(Hand { size: 17.0, ink: :blue }.write("Ice Before Sunrise", point(1144.0, 56.0)))
+  film.animate(0, reel.frames, frame => {
+    Hand { size: 24.0 }.write(clock.time_after(min(frame, weighing)), point(990.0, 56.0))
+  })
+
+  film.animate(0, reel.frames, frame => {
+    air = weather.steps[min(frame, weighing - 1)].air
+    Hand { size: 17.0, ink: if air > 0.0 { :rust } else { :blue } }.write(
+      "air {degrees(air)}",
+      point(800.0, 56.0),
+    )
+  })
+}

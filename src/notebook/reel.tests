@@ -1,0 +1,24 @@
+fn digit(value: u8) -> Html { "<i>{Int(value % 3)}</i>" }
+
+test "an animation's stills are what was drawn" (values: [u8; 12]) {
+  var reel = Reel.new()
+  reel.animate(1, 13, frame => digit(values[frame - 1]))
+  for at, value in values { expect reel.still(at + 1).text() == digit(value).text() }
+  expect reel.still(0).text() == "" and reel.still(13).text() == ""
+}
+
+test "a mark shows in just the frames that it should" (shown: [Bool; 8]) {
+  var marks = Marks.new(), reel = Reel.new()
+  marks.add("x", 7, frame => shown[frame])
+  reel.show_marks(marks, path => "{path}")
+  for frame in 0..frames {
+    expect reel.still(frame).text() == if shown[min(frame, 7)] { "x" } else { "" }
+  }
+}
+
+test "a later page plays after the earlier ones" {
+  var reel = Reel.new()
+  reel.animate(3, 8, _ => digit(1))
+  expect reel.playing(2)
+    == "<g display='none'><set attributeName='display' to='inline' begin='film.begin+54300ms' dur='500ms'/><i>1</i></g>\n"
+}
