@@ -6,7 +6,7 @@ pub data Keeper { name: Text, habits: Habits }
 pub const rivals: List<Keeper> = [
   Keeper { name: "Bahram", habits: Habits { layer: 15, rest: 90, wall: 2, bed: :clay } },
   Keeper { name: "Shirin", habits: Habits { layer: 1, rest: 0, wall: 4, bed: :clay } },
-  Keeper { name: "Kaveh", habits: Habits { layer: 5, rest: 150, wall: 6, bed: :clay } },
+  Keeper { name: "Kaveh", habits: Habits { layer: 5, rest: 240, wall: 6, bed: :clay } },
   Keeper { name: "Golnar", habits: Habits { layer: 2, rest: 120, wall: 1, bed: :straw } },
 ]
 

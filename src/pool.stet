@@ -84,14 +84,14 @@ fn Pool.exchange(edit self, keeper: Habits, now: Conditions, specks: [Speck]) {
 }
 
 // What it takes to start the ice in a cell: to be this cold, or to have a neighbor with this many
-// grams of ice.
+// grams of ice if its water is 5 mm deep. Deeper water needs more.
 data Speck { freezes_at: F64, needs_beside: Int }
 
 fn scatter_dust(seed: u64) -> List<Speck> {
   var rng = random.new(seed)
   var specks = List.filled_by(cell_count, at => Speck {
-    freezes_at: if at < 3 { -0.1 } else { -2.5 - rng.float() },
-    needs_beside: rng.between(100, 450),
+    freezes_at: if at < 3 { -0.1 } else { -4.0 - rng.float() },
+    needs_beside: rng.between(120, 550),
   })
 
   rng.shuffle(edit specks)
@@ -99,9 +99,10 @@ fn scatter_dust(seed: u64) -> List<Speck> {
 }
 
 fn has_seed(cells: [Cell], at: Int, speck: Speck) -> Bool {
+  needed = speck.needs_beside * (cells[at].water + 10_000) / 15_000
   cells[at].ice > 0
     or cells[at].celsius() <= speck.freezes_at
-    or neighbors(at).any(other => cells[other].ice >= speck.needs_beside)
+    or neighbors(at).any(other => cells[other].ice >= needed)
 }
 
 pub fn neighbors(at: Int) -> List<Int> {

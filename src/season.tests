@@ -8,22 +8,22 @@ fn notes(page: Page) -> List<Text> {
 test "the opening nights' notes" {
   var season = Season.new(1, rivals)
   first = season.play_night()
-  expect first.night.runs.map(run => run.kilos) == [572, 614, 574, 470]
+  expect first.night.runs.map(run => run.kilos) == [555, 602, 573, 464]
   expect notes(first) == [
-    "42 kg short. 920 L just lying there, wet. Taking Shirin's 1 mm layers.",
-    "Won by 40 kg. Eyes on your own pools.",
-    "40 kg short. My wall hid 21% of the sky. Fine. Copying Shirin's 4 m wall.",
-    "144 kg short. Morning melted 155 kg. Stealing Shirin's 4 m wall.",
+    "47 kg short. 938 L just lying there, wet. Taking Shirin's 1 mm layers.",
+    "Won by 29 kg. Obviously.",
+    "29 kg short. My wall hid 21% of the sky. Fine. Copying Shirin's 4 m wall.",
+    "138 kg short. Morning melted 155 kg. Stealing Shirin's 4 m wall.",
   ]
 
   expect notes(season.play_night())[1]
-    == "63 kg short. Beaten with MY 4 m wall! Warm ground leaked in 46 MJ. Borrowing Golnar's straw bed."
+    == "88 kg short. Beaten with MY 4 m wall! Warm ground leaked in 49 MJ. Borrowing Golnar's straw bed."
 }
 
 test "keepers who work alike tie, and change nothing" {
   twins = [rivals[1], Keeper { ..rivals[1], name: "Twin" }]
   var season = Season.new(1, twins)
-  expect notes(season.play_night()).all(note => note == "Dead heat at 614 kg. Hm.")
+  expect notes(season.play_night()).all(note => note == "Dead heat at 602 kg. Hm.")
   expect season.keepers == twins
 }
 
