@@ -8,11 +8,15 @@ import ./layout { margin_left, page_height, page_width, square, weighing }
 import ./pen { point }
 import ./pools
 import ./reel { Reel }
+import ./sky
+import ./ticks
 
 pub fn shoot(page: Page) -> Reel {
   var film = Reel.new()
   draw_heading(edit film, page)
+  sky.draw(edit film, page.night.weather)
   pools.draw(edit film, page.night)
+  for lane, run in page.night.runs { ticks.draw(edit film, lane, run) }
   film
 }
 
