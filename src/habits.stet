@@ -49,7 +49,7 @@ pub fn Habits.describe(self, habit: Habit) -> Text {
   }
 }
 
-pub data Pour { column: Int, mm: Int }
+pub data Pour { column: Int, mm: Int, is_rightward: Bool }
 
 // What the keeper pours during this step. Rounds go back and forth until the ration is used up.
 pub fn Habits.pour_at(self, step: Size) -> Pour? {
@@ -59,5 +59,6 @@ pub fn Habits.pour_at(self, step: Size) -> Pour? {
   along = minute % period / clock.step_minutes
   mm = min(@layer, ration_mm - round * @layer)
   if along >= columns or mm <= 0 { return none }
-  Pour { column: if round % 2 == 0 { along } else { columns - 1 - along }, mm }
+  is_rightward = round % 2 == 0
+  Pour { column: if is_rightward { along } else { columns - 1 - along }, mm, is_rightward }
 }

@@ -9,14 +9,14 @@ fn mm_in_column(habits: Habits, column: Int, steps: Int) -> Int {
 
 test "a flood is over in one round" {
   flood = Habits { layer: 15, rest: 0, wall: 2, bed: :clay }
-  expect flood.pour_at(9) == Pour { column: 9, mm: 15 }
+  expect flood.pour_at(9) == Pour { column: 9, mm: 15, is_rightward: true }
   expect flood.pour_at(each(10..clock.steps)) is none
 }
 
 test "a keeper rests, and then works back the other way" {
   habits = Habits { layer: 10, rest: 30, wall: 2, bed: :clay }
   expect habits.pour_at(14) is none
-  expect habits.pour_at(15) == Pour { column: 9, mm: 5 }
+  expect habits.pour_at(15) == Pour { column: 9, mm: 5, is_rightward: false }
 }
 
 test "given time, every column gets exactly the ration" (habits: Habits) {

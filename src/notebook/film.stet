@@ -3,6 +3,7 @@ import markup
 import /src/clock
 import /src/season { Page }
 import /src/weather { degrees }
+import ./figures
 import ./hand { Hand }
 import ./layout { margin_left, page_height, page_width, square, weighing }
 import ./pen { point }
@@ -16,7 +17,11 @@ pub fn shoot(page: Page) -> Reel {
   draw_heading(edit film, page)
   sky.draw(edit film, page.night.weather)
   pools.draw(edit film, page.night)
-  for lane, run in page.night.runs { ticks.draw(edit film, lane, run) }
+  for lane, run in page.night.runs {
+    ticks.draw(edit film, lane, run)
+    figures.draw(edit film, lane, run)
+  }
+
   film
 }
 
