@@ -3,6 +3,7 @@ import markup
 import /src/clock
 import /src/season { Page }
 import /src/weather { degrees }
+import ./cards
 import ./figures
 import ./hand { Hand }
 import ./layout { margin_left, page_height, page_width, square, weighing }
@@ -15,11 +16,13 @@ import ./ticks
 pub fn shoot(page: Page) -> Reel {
   var film = Reel.new()
   draw_heading(edit film, page)
+  film.show(cards.legend())
   sky.draw(edit film, page.night.weather)
   pools.draw(edit film, page.night)
   for lane, run in page.night.runs {
     ticks.draw(edit film, lane, run)
     figures.draw(edit film, lane, run)
+    cards.draw(edit film, lane, run)
   }
 
   film
