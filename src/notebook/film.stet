@@ -4,6 +4,7 @@ import /src/clock
 import /src/season { Page }
 import /src/weather { degrees }
 import ./cards
+import ./dawn
 import ./figures
 import ./hand { Hand }
 import ./layout { margin_left, page_height, page_width, square, weighing }
@@ -25,6 +26,7 @@ pub fn shoot(page: Page) -> Reel {
     cards.draw(edit film, lane, run)
   }
 
+  dawn.draw(edit film, page)
   film
 }
 

@@ -12,7 +12,7 @@ pub data Hand { ink: Ink = :pencil, size: F64 = 11.0, slant: F64 = 0.14 }
 const unit_x = 6
 const unit_y = 8
 const capital_units = F64(9 * unit_y)
-const letter_gap = 14
+const letter_gap = 16
 const space_units = 30
 const typed_letter_units = 44
 

@@ -1,0 +1,123 @@
+// The weighing: the scales fill, the winner is circled, and the notes are written in the margin.
+import markup
+import random
+import /src/season { Page }
+import /src/verdict { Theft }
+import ./cards { habit_hand, habit_line }
+import ./figures
+import ./hand { Hand }
+import ./layout { hand_of, ink_of, margin_left, pool_corner, pool_size, sky_top, weighing }
+import ./pen { Point, point }
+import ./reel { Reel }
+
+const loading_frames = 16
+const circling = weighing + loading_frames + 2
+const circling_frames = 7
+const writing = circling + circling_frames
+const frames_per_note = 14
+const kilos_per_block = 50
+const blocks_per_row = 6
+
+pub fn draw(edit film: Reel, page: Page) {
+  heaviest = page.night.runs.map(run => run.kilos).max() else panic("a night has keepers")
+  for lane, run in page.night.runs {
+    // Every scale is loaded at the same pace, so the lightest harvest stops first.
+    film.animate(weighing + 1, reel.frames, frame => {
+      scale(lane, min(run.kilos, heaviest * (frame - weighing) / loading_frames))
+    })
+
+    if page.night.has_won(lane) { draw_circle(edit film, lane) }
+    draw_reaction(edit film, page, lane)
+    draw_note(edit film, page, lane)
+  }
+}
+
+fn tag_middle(lane: Int) -> Point { point(pool_corner(lane).x + pool_size / 2.0, sky_top + 40.0) }
+
+// A hanging scale, whose pan sinks as it's loaded with blocks.
+fn scale(lane: Int, kilos: Int) -> Html {
+  var rng = random.new(lane)
+  tag = tag_middle(lane)
+  corner = tag.moved(-58.0, -19.0)
+  hook = tag.moved(0.0, 27.0 + F64(kilos) / 90.0)
+  pan = hook.moved(0.0, 78.0)
+  ropes = pen.dash(tag.moved(0.0, -40.0), 0.0, 21.0)
+    + pen.through([tag.moved(0.0, 19.0), hook])
+    + pen.through([pan.moved(-72.0, 0.0), hook, pan.moved(72.0, 0.0)])
+  dish = "{pen.through([pan.moved(-72.0, 0.0)])}q72 20 144 0z"
+
+  var blocks = ""
+  for block in 0..kilos.ceil_div(kilos_per_block) {
+    share = F64(min(kilos - block * kilos_per_block, kilos_per_block)) / F64(kilos_per_block)
+    (row, along) = (block / blocks_per_row, block % blocks_per_row)
+    foot = pan.moved(F64(along) * 17.0 - 52.0 + F64(row % 2) * 3.0, F64(row) * -12.0 - 1.0)
+    blocks.add(pen.box(foot, 16.0 * share, -11.0))
+  }
+
+  Html.join([
+    pen.stroke(ropes, :pencil, 1.0),
+    pen.wash(pen.box(corner, 116.0, 38.0) + dish + blocks, :paper),
+    pen.wash(dish, :mud, 0.6),
+    pen.wash(blocks, :water, 0.3),
+    pen.stroke(blocks, :blue, 1.0),
+    pen.stroke(pen.freehand_box(edit rng, corner, 116.0, 38.0) + dish, :pencil, 1.3),
+    Hand { ink: :blue, size: 20.0 }.write_centered("{kilos} kg", tag.moved(0.0, 7.0), 104.0),
+  ])
+}
+
+fn draw_circle(edit film: Reel, lane: Int) {
+  film.animate(circling, reel.frames, frame => {
+    done = F64(min(frame - circling + 1, circling_frames)) / F64(circling_frames)
+    loop_path = pen.lasso(tag_middle(lane), 84.0, 38.0, 1.85 * done)
+    "<g aria-label='winner of pool {lane + 1}'>{pen.stroke(loop_path, :red, 2.6, 0.9)}</g>"
+  })
+}
+
+fn draw_reaction(edit film: Reel, page: Page, lane: Int) {
+  film.show(figures.posed(lane, :standing, lane), weighing + 1, writing)
+  reaction = match page.verdicts[lane] {
+    :won(_) => figures.posed(lane, :cheering, lane)
+    :tied => figures.posed(lane, :standing, lane)
+    :no_ice => figures.posed(lane, :sitting, lane)
+    :lost(theft) => figures.posed(lane, :spying, theft.victim)
+  }
+
+  film.show(reaction, writing)
+}
+
+fn draw_note(edit film: Reel, page: Page, lane: Int) {
+  start = writing + lane * frames_per_note
+  corner = point(margin_left + 20.0, 418.0 + 120.0 * F64(lane))
+  hand = hand_of(lane, 13.5)
+  name = page.night.runs[lane].keeper.name
+  underline = pen.dash(corner.moved(0.0, 5.0), min(hand.width(name), 270.0), -1.0)
+  film.show(hand.write(name, corner, 270.0), start)
+  film.show(pen.stroke(underline, hand.ink, 1.0), start)
+
+  note = page.verdicts[lane].note(page.night, lane)
+  words = hand.paragraph(note, corner.moved(8.0, 2.0), 272.0, 99.0)
+  for at, word in words {
+    film.show(word, start + 1 + at * (frames_per_note - 1) / words.size)
+  }
+
+  film.show("<g aria-label='{note}'/>", start + frames_per_note)
+
+  if page.verdicts[lane] is :lost(theft) {
+    film.show(correction(page, lane, theft), start + frames_per_note)
+  }
+}
+
+// The old habit is struck out on the card, and the new one goes beside it in its owner's ink.
+fn correction(page: Page, lane: Int, theft: Theft) -> Html {
+  at = habit_line(lane, theft.habit)
+  width = habit_hand.width(page.night.runs[lane].keeper.habits.describe(theft.habit))
+  stolen = page.night.runs[theft.victim].keeper.habits.describe(theft.habit)
+  Html.join([
+    pen.stroke(
+      pen.curve(at.moved(-3.0, -2.0), at.moved(width / 2.0, -6.0), at.moved(width, -4.0)),
+      :red,
+      1.6,
+    ),
+    Hand { ..habit_hand, ink: ink_of(theft.victim) }.write(stolen, at.moved(width + 10.0, 0.0)),
+  ])
+}
