@@ -1,6 +1,8 @@
 // Turns a page of the season into a reel, and reels into SVG files.
 import markup
 import /src/clock
+import /src/diary
+import /src/night { Night }
 import /src/season { Page }
 import /src/weather { degrees }
 import ./cards
@@ -26,6 +28,7 @@ pub fn shoot(page: Page) -> Reel {
     cards.draw(edit film, lane, run)
   }
 
+  draw_diary(edit film, page.night)
   dawn.draw(edit film, page)
   film
 }
@@ -75,10 +78,18 @@ fn draw_heading(edit film: Reel, page: Page) {
   })
 
   film.animate(0, reel.frames, frame => {
-    air = weather.steps[min(frame, weighing - 1)].air
+    air = weather.after(frame).air
     Hand { size: 17.0, ink: if air > 0.0 { :rust } else { :blue } }.write(
       "air {degrees(air)}",
       point(800.0, 56.0),
     )
   })
+}
+
+fn draw_diary(edit film: Reel, night: Night) {
+  for row, entry in diary.entries(night) {
+    corner = point(margin_left + 20.0, 78.0 + 60.0 * F64(row))
+    words = Hand {}.paragraph(entry.words(night), corner, 280.0, 44.0)
+    film.show(Html.join(words), entry.step)
+  }
 }

@@ -103,7 +103,7 @@ fn draw_water(edit film: Reel, lane: Int, run: Run) {
 
 fn draw_sunlight(edit film: Reel, lane: Int, metres: Wall, weather: Weather) {
   film.animate(0, reel.frames, frame => {
-    now = weather.steps[min(frame, weighing - 1)]
+    now = weather.after(frame)
     lit = List.filled_by(rows, row => physics.sunlit(metres, row, now.sun)).sum() * square
     if lit == 0.0 { return "" }
     patch = pen.box(pool_corner(lane).moved(0.0, pool_size - lit), pool_size, lit)
