@@ -6,6 +6,7 @@ import ./keeper { Keeper, lineup_with, rivals }
 import ./notebook/film
 import ./notebook/reel
 import ./season { Season }
+import ./stills { Stride }
 import ./weather { NightNumber }
 
 // Rival ice keepers freeze desert pools, and steal each other's methods.
@@ -13,6 +14,7 @@ data Options {
   folder: cli.File?,        // where to save the notebook, or else in ./notebook
   nights: NightNumber = 4,  // how many nights to play
   seed: Int = 1,            // chooses the weather
+  stride: Stride = 15,      // save every Nth frame as a picture of its own
   keeper: Name?,            // enter a keeper of your own
   layer: Layer?,            // how deep your keeper pours in each round, or else 3
   rest: Rest?,              // how long your keeper rests between rounds, or else 60
@@ -26,6 +28,7 @@ Options is cli.Cli {
   folder as "FOLDER",
   nights as "-n --nights N",
   seed as "--seed N",
+  stride as "--every N",
   keeper as "--keeper NAME",
   layer as "--layer MM",
   rest as "--rest MINUTES",
@@ -54,7 +57,7 @@ fn Options.lineup(self) -> List<Keeper> {
 // Only one night is in memory at a time, so a season can be as long as the disk allows.
 fn run(options: Options) {
   folder: Path = options.folder?.path() else "notebook"
-  io.make_folders(folder)
+  stills.make_room(folder)
   var season = Season.new(options.seed, options.lineup())
   io.save_with("{folder}/film.svg", add => {
     add(film.opening())
@@ -66,7 +69,7 @@ fn run(options: Options) {
       if pages_before == 0 { poster = shots.still(reel.frames - 1) }
 
       add(shots.playing(pages_before))
-      io.save("{folder}/dawn-{page.number}.svg", film.still(shots, reel.frames - 1), durable: false)
+      stills.save(folder, page.number, shots, options.stride)
     }
 
     add(reel.projector(options.nights, poster))

@@ -66,3 +66,22 @@ test "a folder that can't be made is reported" with scenarios {
     expect ran.exit_code == 1 and ran.stderr.starts_with("ice-before-sunrise: \"taken\"")
   })
 }
+
+test "a second run replaces the first one's stills, and leaves other files alone" with scenarios {
+  with_tool(() => {
+    expect run_command("out -n 2 --every 100").exit_code == 0
+    expect read_file("out/frames/frame-02-100.svg") is some(still) and still.contains("'04:00'")
+    expect read_file("out/frames/frame-02-050.svg") is none
+    write_file("out/dawn-2 framed.svg", "mine")
+    write_file("out/frames/best.svg", "mine")
+
+    expect run_command("out -n 1 --every 200").exit_code == 0
+    expect read_file("out/frames/frame-01-200.svg") is not none
+    for stale in ["dawn-2.svg", "frames/frame-01-100.svg", "frames/frame-02-200.svg"] {
+      expect read_file("out/{stale}") is none
+    }
+
+    expect read_file("out/dawn-2 framed.svg") == "mine"
+      and read_file("out/frames/best.svg") == "mine"
+  })
+}

@@ -2,7 +2,38 @@
 # Runs the built program, $PROGRAM, in an empty folder.
 set -eu
 
-"$PROGRAM" > first
-"$PROGRAM" > second
-cmp first second
-test "$(grep -c '^Night' first)" = 4
+# The same command makes the same notebook.
+"$PROGRAM" > printed
+"$PROGRAM" again > /dev/null
+diff -r notebook again
+test "$(grep -c '^Night' printed)" = 4
+
+# Every frame, of a keeper at the limits whose name looks like markup.
+"$PROGRAM" odd -n 1 --every 1 --keeper "<b>&'Zoë\" ]]> بی بی" --layer 1 --rest 870 --wall 0 > /dev/null
+test "$(ls odd/frames | wc -l)" = 270
+
+# Every file is well-formed, and the playing film shows just what the stills do.
+python3 - <<'PYTHON'
+import glob, re
+import xml.etree.ElementTree as xml
+
+def flat(elements):
+    return [(part.tag, part.attrib) for element in elements for part in element.iter()]
+
+for folder in ["notebook", "odd"]:
+    for name in glob.glob(f"{folder}/dawn-*.svg"):
+        xml.parse(name)
+
+    film = list(xml.parse(f"{folder}/film.svg").getroot())[:-1]  # The last is the poster.
+    paper = [part for part in film if part.get("display") != "none"]
+    cels = []
+    for timer, *art in film[len(paper):]:
+        begin, length = (int(re.search(r"\d+", timer.get(key))[0]) for key in ["begin", "dur"])
+        cels.append((begin, begin + length, art))
+
+    for name in glob.glob(f"{folder}/frames/*.svg"):
+        night, frame = map(int, re.findall(r"\d+", name))
+        now = ((night - 1) * 270 + frame) * 100
+        shown = [part for begin, end, art in cels if begin <= now < end for part in art]
+        assert flat(paper + shown) == flat(xml.parse(name).getroot()), name
+PYTHON

@@ -15,6 +15,8 @@ pub fn Reel.new() -> Reel { Reel {} }
 
 // Later art lies on top of earlier art.
 pub fn Reel.show(edit self, take art: Html, from: Int = 0, until: Int = frames) {
+  require from >= 0, until <= frames  // Or the art would spill onto another page of the film.
+
   if from < until and not art.text().is_empty() { @cels.push(Cel { from, until, art }) }
 }
 

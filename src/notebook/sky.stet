@@ -56,11 +56,7 @@ fn draw_darkness(edit film: Reel, edit rng: Rng) {
       )
     }
 
-    film.show(
-      pen.wash(pen.through(edge), :night, 0.105),
-      coat * 2 - 2,
-      clock.sunrise + 4 - coat * 2,
-    )
+    film.show(pen.wash(pen.through(edge), :night, 0.105), coat * 2, clock.sunrise + 4 - coat * 2)
   }
 
   for coat in 0..3 {

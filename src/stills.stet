@@ -1,0 +1,47 @@
+// Single frames, saved as pictures of their own.
+import io
+import ./notebook/film
+import ./notebook/reel { Reel }
+
+pub type Stride = Int where it >= 1
+
+// Saves every `stride`th frame of a night, and its finished page.
+pub fn save(folder: Path, night: Int, shots: Reel, stride: Stride) {
+  for frame in 0..reel.frames {
+    if frame % stride == 0 {
+      name = "frame-{night.zero_pad(2)}-{frame.zero_pad(3)}.svg"
+      io.save("{folder}/frames/{name}", film.still(shots, frame), durable: false)
+    }
+  }
+
+  io.save("{folder}/dawn-{night}.svg", film.still(shots, reel.frames - 1), durable: false)
+}
+
+// An earlier run's stills would otherwise pass for part of this season.
+pub fn make_room(folder: Path) {
+  io.make_folders(folder)
+  frames: Path = "{folder}/frames"
+  io.make_folders(frames)
+  remove_numbered(folder, "dawn-", 1)
+  remove_numbered(frames, "frame-", 2)
+}
+
+fn remove_numbered(folder: Path, prefix: Str, count: Int) {
+  for name in io.list_names(folder) {
+    if is_numbered(name, prefix, count) { io.remove("{folder}/{name}", durable: false) }
+  }
+}
+
+// Whether the name is the prefix, then `count` numbers with dashes between, and then .svg.
+fn is_numbered(name: Str, prefix: Str, count: Int) -> Bool {
+  numbers = name.strip_prefix(prefix)?.strip_suffix(".svg") else return false
+  numbers.split('-').count() == count and numbers.split('-').all(each => each.to_u64() is not none)
+}
+
+expect is_numbered("frame-01-250.svg", "frame-", 2)
+
+expect not is_numbered(
+  each("dawn-.svg", "dawn-1-2.svg", "dawn-1 copy.svg", "dawn-1.png"),
+  "dawn-",
+  1,
+)
