@@ -37,3 +37,6 @@ for folder in ["notebook", "odd"]:
         shown = [part for begin, end, art in cels if begin <= now < end for part in art]
         assert flat(paper + shown) == flat(xml.parse(name).getroot()), name
 PYTHON
+
+# A name that's nearly as long as an argument can be.
+"$PROGRAM" long -n 1 --every 270 --keeper "$(python3 -c 'print("ab cd " * 20000)')" > /dev/null

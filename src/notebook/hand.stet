@@ -52,12 +52,14 @@ fn Hand.fitting(self, text: Str, room: F64) -> Hand {
 }
 
 fn Hand.wrap(self, text: Str, width: F64) -> List<Text> {
-  var lines = List<Text>()
+  var lines = List<Text>(), used = 0.0
   for word in text.words() {
-    if lines.last() is some(line) and @width("{line} {word}") <= width {
+    used += @width(" {word}")
+    if not lines.is_empty() and used <= width {
       lines[lines.size - 1].add(" {word}")
     } else {
       lines.push(word)
+      used = @width(word)
     }
   }
 
