@@ -16,3 +16,19 @@
 5. The heaviest harvest is the one that's circled. Each loser copies exactly one of the winner's
    habits, and a winner changes nothing.
 6. Every note in the margin reports something that really happened.
+
+## Other rules
+- A pool is ten metres square, in cells of a metre, and a ration is 1500 L. Every night starts with
+  a dry pool and a full jar.
+- A round of pouring takes an hour, whatever the layer. Water stays in the cell where it's poured.
+- Ice starts at three specks of dust, in the same places in every pool, and creeps from cell to
+  cell. Water that it hasn't reached supercools, and freezes by itself between -4 and -5 °C.
+- Harvests, and the amounts in excuses, are rounded down.
+- In a tie, the losers copy the leftmost winner.
+- A loser copies the habit that the two sets of books make look most costly. That guess may be bad.
+- Nobody invents a habit, so a long season ends in dead heats, often from the fifth or sixth night.
+- A winner's parting shot, such as "Obviously.", is temper and not a report.
+- A keeper entered under a rival's name takes that rival's pool, so no two share a name.
+- A word that the notebook's alphabet can't spell is set in one of the viewer's fonts.
+- A run replaces `film.svg`, and first removes the folder's `dawn-N.svg` and `frames/frame-N-N.svg`
+  files. It leaves all other files alone.
