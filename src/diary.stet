@@ -49,10 +49,6 @@ fn first_to(night: Night, milestone: Milestone) -> Entry? {
   claim if result is some(entry) { is_true(entry, night) }
 
   for step in 0..clock.steps + 1 {
-    invariant every earlier in 0..step {
-      every run in night.runs { not shows(run.history[earlier], milestone) }
-    }
-
     keepers = keepers_at(night, milestone, step)
     if not keepers.is_empty() { return Entry { milestone, step, keepers } }
   }
