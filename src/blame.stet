@@ -22,16 +22,44 @@ pub type Excuse =
 pub spec fn is_true(excuse: Excuse, run: Run) -> Bool {
   last = run.history[clock.steps]
   match excuse {
-    :melted(kilos) => kilos > 0 and any step in clock.sunrise..=clock.steps {
-      (run.history[step].cells.sum(each => each.ice) - last.cells.sum(each => each.ice)) / 1000
-        == kilos
-    }
+    :melted(kilos) => kilos > 0
+      and (any step in clock.sunrise..=clock.steps { kilos_lost_since(run, step) == kilos })
+      and every step in clock.sunrise..=clock.steps { kilos_lost_since(run, step) <= kilos }
     :wall_hid(percent) => percent > 0 and percent == percent_hidden(run.keeper.habits.wall)
     :ground_gave(megajoules) =>
       megajoules > 0 and megajoules == last.cells.sum(each => each.from_ground) / 1_000_000
     :straw_drank(litres) => litres > 0 and litres == last.cells.sum(each => each.soaked) / 1000
     :left_in_jar(litres) => litres > 0 and litres == last.jar / 1000
     :never_froze(litres) => litres > 0 and litres == last.cells.sum(each => each.water) / 1000
+  }
+}
+
+spec fn kilos_lost_since(run: Run, step: Size) -> Int {
+  left = run.history[clock.steps].cells.sum(each => each.ice)
+  (run.history[step].cells.sum(each => each.ice) - left) / 1000
+}
+
+// Whether the books show at least a whole unit of what the keeper complains of.
+spec fn has_grounds(run: Run, complaint: Complaint) -> Bool {
+  last = run.history[clock.steps]
+  match complaint {
+    :sun => any step in clock.sunrise..=clock.steps { kilos_lost_since(run, step) > 0 }
+    :hidden_sky => percent_hidden(run.keeper.habits.wall) > 0
+    :warm_ground => last.cells.sum(each => each.from_ground) >= 1_000_000
+    :thirsty_straw => last.cells.sum(each => each.soaked) >= 1000
+    :too_stingy => last.jar >= 1000
+    :too_lavish => last.cells.sum(each => each.water) >= 1000
+  }
+}
+
+spec fn subject(excuse: Excuse) -> Complaint {
+  match excuse {
+    :melted(_) => :sun
+    :wall_hid(_) => :hidden_sky
+    :ground_gave(_) => :warm_ground
+    :straw_drank(_) => :thirsty_straw
+    :left_in_jar(_) => :too_stingy
+    :never_froze(_) => :too_lavish
   }
 }
 
@@ -56,7 +84,8 @@ pub fn complaint(mine: Habits, theirs: Habits, habit: Habit) -> Complaint {
 
 // Returns none if the books don't bear the complaint out.
 pub fn excuse(run: Run, complaint: Complaint) -> Excuse? {
-  claim if result is some(given) { is_true(given, run) }
+  claim if result is some(given) { is_true(given, run) and subject(given) == complaint }
+  claim if result is none { not has_grounds(run, complaint) }
 
   last = run.history[clock.steps]
   match complaint {
@@ -87,6 +116,10 @@ fn positive(amount: Int) -> Int? {
 fn morning_peak(run: Run) -> Int {
   claim any step in clock.sunrise..=clock.steps {
     result == run.history[step].cells.sum(each => each.ice)
+  }
+
+  claim every step in clock.sunrise..=clock.steps {
+    run.history[step].cells.sum(each => each.ice) <= result
   }
 
   var peak = clock.sunrise
