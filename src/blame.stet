@@ -63,6 +63,13 @@ spec fn subject(excuse: Excuse) -> Complaint {
   }
 }
 
+spec fn figure(excuse: Excuse) -> Int {
+  match excuse {
+    :melted(n) | :wall_hid(n) | :ground_gave(n) => n
+    :straw_drank(n) | :left_in_jar(n) | :never_froze(n) => n
+  }
+}
+
 // The habit to steal. It's none only if the two keepers work alike.
 pub fn suspect(loser: Run, winner: Run) -> Habit? {
   claim if result is some(habit) { loser.keeper.habits.differs(winner.keeper.habits, habit) }
@@ -99,6 +106,9 @@ pub fn excuse(run: Run, complaint: Complaint) -> Excuse? {
 }
 
 pub fn Excuse.words(self) -> Text {
+  // The words quote the excuse's figure, and no other.
+  claim result.bytes.filter(byte => byte.is_digit() or byte == '-') == signed_decimal(figure(self))
+
   match self {
     :melted(kilos) => "Morning melted {kilos} kg."
     :wall_hid(percent) => "My wall hid {percent}% of the sky."
