@@ -19,6 +19,14 @@ pub data Habits {
 
 pub type Habit = layer | rest | wall | bed
 
+// Claims about thefts also use this, so that a slip in `differs` can't hide one.
+pub spec fn count_differences(a: Habits, b: Habits) -> Int {
+  (if a.layer == b.layer { 0 } else { 1 })
+    + (if a.rest == b.rest { 0 } else { 1 })
+    + (if a.wall == b.wall { 0 } else { 1 })
+    + (if a.bed == b.bed { 0 } else { 1 })
+}
+
 pub fn Habits.differs(self, other: Habits, habit: Habit) -> Bool {
   match habit {
     :layer => @layer != other.layer

@@ -52,6 +52,10 @@ pub fn Night.has_won(self, at: Size) -> Bool {
 // The winner whom the losers copy, which in a tie is the leftmost.
 pub fn Night.champion(self) -> Size? {
   claim if result is some(at) { at < @runs.size and @has_won(at) }
+  claim if result is some(at) {
+    every left in 0..at { @runs[left].kilos < @runs[at].kilos }
+  }
+
   claim if result is none {
     every run in @runs { run.kilos == 0 }
   }

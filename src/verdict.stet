@@ -33,6 +33,7 @@ spec fn is_true_theft(theft: Theft, night: Night, at: Size, earlier: [Verdict]) 
   mine = night.runs[at]
   theirs = night.runs[theft.victim]
   (every run in night.runs { run.kilos <= theirs.kilos })
+    and (every left in 0..theft.victim { night.runs[left].kilos < theirs.kilos })
     and theft.kilos_short > 0
     and theft.kilos_short == theirs.kilos - mine.kilos
     and mine.keeper.habits.differs(theirs.keeper.habits, theft.habit)
