@@ -38,15 +38,28 @@ spec fn is_true(entry: Entry, night: Night) -> Bool {
     }
 }
 
+spec fn is_never_reached(milestone: Milestone, night: Night) -> Bool {
+  every step in 0..=clock.steps {
+    every run in night.runs { not shows(run.history[step], milestone) }
+  }
+}
+
 // In the order in which they happened.
 pub fn entries(night: Night) -> List<Entry> {
   claim every entry in result { is_true(entry, night) }
+  claim every at in 1..result.size { result[at - 1].step <= result[at].step }
+
+  // Nothing is left out.
+  claim every milestone: Milestone {
+    is_never_reached(milestone, night) or any entry in result { entry.milestone == milestone }
+  }
 
   Milestone.all.filter_map(milestone => first_to(night, milestone)).sorted_by(entry => entry.step)
 }
 
 fn first_to(night: Night, milestone: Milestone) -> Entry? {
-  claim if result is some(entry) { is_true(entry, night) }
+  claim if result is some(entry) { entry.milestone == milestone and is_true(entry, night) }
+  claim if result is none { is_never_reached(milestone, night) }
 
   for step in 0..clock.steps + 1 {
     keepers = keepers_at(night, milestone, step)
