@@ -55,7 +55,16 @@ pub fn Cell.dry() -> Cell {
   Cell {}
 }
 
+// Whether a cell with no ice is colder than this many thousandths of a degree.
+pub spec fn Cell.is_below(self, millidegrees: Int) -> Bool {
+  1_000_000 * @warmth < millidegrees * (12_000_000 + 4186 * @water)
+}
+
 pub fn Cell.celsius(self) -> F64 {
+  // Each has a thousandth of a degree to spare, for rounding.
+  claim if @ice == 0 and result <= -4.0 { @is_below(-3999) }
+  claim if @ice == 0 and @is_below(-5001) { result <= -5.0 }
+
   F64(@warmth) / (skin_of_bed + gram_of_water * F64(@water) + gram_of_ice * F64(@ice))
 }
 

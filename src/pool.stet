@@ -17,6 +17,7 @@ pub type Pool {
   pub readonly jar_warmth: Int = qanat_warmth,  // Joules in each gram.
   pub readonly jar_to_air: Int = 0,
 }
+  claim @cells.size == 100
   claim ration_grams == @jar + @cells.sum(each => each.poured)
   claim ration_grams * qanat_warmth
     == @jar * @jar_warmth + @jar_to_air + @cells.sum(each => each.from_jar)
@@ -46,16 +47,39 @@ pub fn Pool.total(self, amount: fn(Cell) -> Int) -> Int { @cells.sum(amount) }
 
 pub fn Pool.ice(self) -> Int { @cells.sum(each => each.ice) }
 
+spec fn stays_liquid(before: [Cell], after: [Cell], specks: [Speck]) -> Bool {
+  every at, cell in after {
+    if at < specks.size and is_unreached(before, at, specks[at]) { cell.ice == 0 }
+  }
+}
+
 // The pool at dusk, and after each step of the night.
 pub fn live_through(weather: Weather, keeper: Habits) -> List<Pool> {
   claim result.size == weather.steps.size + 1
+  claim result[0].jar == 1_500_000 and every cell in result[0].cells { cell.poured == 0 }
+
+  // Water that the ice hasn't reached stays liquid.
+  claim every step in 1..result.size {
+    stays_liquid(result[step - 1].cells, result[step].cells, scatter_dust(weather.dust))
+  }
 
   specks = scatter_dust(weather.dust)
   var pool = Pool.at_dusk()
   var history: List<Pool> = [pool]
   for step, now in weather.steps {
+    invariant history.size == step + 1 and history[step] == pool
+    invariant every done in 1..history.size {
+      stays_liquid(history[done - 1].cells, history[done].cells, specks)
+    }
+
+    spec before = pool.cells
     if keeper.pour_at(step) is some(pour) { pool.pour(pour) }
+    prove every at in 0..100 {
+      if is_unreached(before, at, specks[at]) { is_unreached(pool.cells, at, specks[at]) }
+    }
+
     pool.exchange(keeper, now, specks)
+    prove stays_liquid(before, pool.cells, specks)
     history.push(pool)
   }
 
@@ -63,6 +87,13 @@ pub fn live_through(weather: Weather, keeper: Habits) -> List<Pool> {
 }
 
 fn Pool.pour(edit self, pour: Pour) {
+  // Pouring makes no ice, and doesn't chill a cell that has none.
+  claim every at, after in @cells {
+    before = (old @cells)[at]
+    after.ice <= before.ice
+      and (before.ice > 0 or before.is_below(-3999) or not after.is_below(-3999))
+  }
+
   grams = pour.mm * 1000
   for row in 0..rows {
     @jar -= grams
@@ -71,6 +102,14 @@ fn Pool.pour(edit self, pour: Pour) {
 }
 
 fn Pool.exchange(edit self, keeper: Habits, now: Conditions, specks: [Speck]) {
+  claim stays_liquid(old @cells, @cells, specks)
+
+  // Ice that has started goes on growing, and it does start in a cell that's below -5 °C.
+  claim every at, after in @cells {
+    before = (old @cells)[at]
+    if (before.ice > 0 or before.is_below(-5001)) and after.water > 0 { after.warmth > -334 }
+  }
+
   // Found first, so that ice creeps at most one cell in a step, in any direction.
   seeded = List.filled_by(@cells.size, at => has_seed(@cells, at, specks[at]))
   for at in 0..@cells.size {
@@ -85,27 +124,57 @@ fn Pool.exchange(edit self, keeper: Habits, now: Conditions, specks: [Speck]) {
 
 // What it takes to start the ice in a cell: to be this cold, or to have a neighbor with this many
 // grams of ice if its water is 5 mm deep. Deeper water needs more.
-data Speck { freezes_at: F64, needs_beside: Int }
+type Speck { freezes_at: F64, needs_beside: Int }
+  claim @freezes_at == -0.1 or -5.0 <= @freezes_at <= -4.0
+  claim @needs_beside >= 120
+
+spec fn Speck.is_dust(self) -> Bool { @freezes_at == -0.1 }
 
 fn scatter_dust(seed: u64) -> List<Speck> {
+  claim result.size == 100 and result.count(speck => speck.is_dust()) == 3
+
   var rng = random.new(seed)
   var specks = List.filled_by(cell_count, at => Speck {
     freezes_at: if at < 3 { -0.1 } else { -4.0 - rng.float() },
     needs_beside: rng.between(120, 550),
   })
 
+  prove every at, speck in specks { speck.is_dust() == (at < 3) }
+  prove specks[..3].count(speck => speck.is_dust()) == 3
+  prove specks[3..].count(speck => speck.is_dust()) == 0
+  prove specks.count(speck => speck.is_dust()) == 3
   rng.shuffle(edit specks)
   specks
 }
 
+// A cell with no ice, no dust and no ice beside it, which hasn't yet cooled to -4 °C.
+spec fn is_unreached(cells: [Cell], at: Int, speck: Speck) -> Bool {
+  0 <= at < cells.size
+    and cells[at].ice == 0
+    and not speck.is_dust()
+    and not cells[at].is_below(-3999)
+    and every other, cell in cells { cell.ice == 0 or not share_a_side(at, other) }
+}
+
 fn has_seed(cells: [Cell], at: Int, speck: Speck) -> Bool {
+  claim if at < 100 and is_unreached(cells, at, speck) { not result }
+  claim if cells[at].ice > 0 or cells[at].is_below(-5001) { result }
+
   needed = speck.needs_beside * (cells[at].water + 10_000) / 15_000
   cells[at].ice > 0
     or cells[at].celsius() <= speck.freezes_at
     or neighbors(at).any(other => cells[other].ice >= needed)
 }
 
+spec fn share_a_side(a: Int, b: Int) -> Bool {
+  (a / 10 == b / 10 and (a - b == 1 or b - a == 1)) or a - b == 10 or b - a == 10
+}
+
 pub fn neighbors(at: Int) -> List<Int> {
+  claim if 0 <= at < 100 {
+    every other in result { 0 <= other < 100 and share_a_side(at, other) }
+  }
+
   var found = List<Int>()
   if at >= columns { found.push(at - columns) }
   if at % columns > 0 { found.push(at - 1) }
