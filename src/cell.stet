@@ -55,9 +55,9 @@ pub fn Cell.dry() -> Cell {
   Cell {}
 }
 
-// Whether a cell with no ice is colder than this many thousandths of a degree.
+// Whether the cell, had none of it frozen, would be colder than this many thousandths of a degree.
 pub spec fn Cell.is_below(self, millidegrees: Int) -> Bool {
-  1_000_000 * @warmth < millidegrees * (12_000_000 + 4186 * @water)
+  1_000_000 * (@warmth - 334 * @ice) < millidegrees * (12_000_000 + 4186 * (@water + @ice))
 }
 
 pub fn Cell.celsius(self) -> F64 {

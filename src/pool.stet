@@ -1,7 +1,7 @@
 // A keeper's pool and jar. The cells are shallow basins, so water stays where it's poured, but ice
 // creeps from one to the next.
 import random
-import ./cell { Amount, Cell, freezing_joules }
+import ./cell { Amount, Cell, Exchange, freezing_joules }
 import ./habits { Habits, Pour, columns, ration_mm }
 import ./physics
 import ./weather { Conditions, Weather }
@@ -10,6 +10,7 @@ pub const rows = 10
 pub const cell_count = rows * columns
 pub const ration_grams = ration_mm * 1000 * cell_count
 const qanat_warmth = 54  // Joules in each gram that the jar is filled with, which is at 13 °C.
+const coldest_water = -5.0
 
 pub type Pool {
   pub readonly cells: List<Cell>,  // Row by row, starting at the wall.
@@ -49,7 +50,19 @@ pub fn Pool.ice(self) -> Int { @cells.sum(each => each.ice) }
 
 spec fn stays_liquid(before: [Cell], after: [Cell], specks: [Speck]) -> Bool {
   every at, cell in after {
-    if at < specks.size and is_unreached(before, at, specks[at]) { cell.ice == 0 }
+    if at < specks.size and is_unreached(before, at, specks[at]) {
+      cell.ice == 0 or cell.is_below(-3999)
+    }
+  }
+}
+
+// Water beside ice is at 0 °C, to within a gram's freezing, and other water is no colder than -5
+// °C.
+spec fn is_never_too_cold(cells: [Cell]) -> Bool {
+  every cell in cells {
+    if cell.water > 0 {
+      if cell.ice > 0 { cell.warmth > -334 } else { not cell.is_below(-5001) }
+    }
   }
 }
 
@@ -58,7 +71,8 @@ pub fn live_through(weather: Weather, keeper: Habits) -> List<Pool> {
   claim result.size == weather.steps.size + 1
   claim result[0].jar == 1_500_000 and every cell in result[0].cells { cell.poured == 0 }
 
-  // Water that the ice hasn't reached stays liquid.
+  // Water that the ice hasn't reached stays liquid to -4 °C, and has begun to freeze by -5 °C.
+  claim every pool in result { is_never_too_cold(pool.cells) }
   claim every step in 1..result.size {
     stays_liquid(result[step - 1].cells, result[step].cells, scatter_dust(weather.dust))
   }
@@ -103,18 +117,16 @@ fn Pool.pour(edit self, pour: Pour) {
 
 fn Pool.exchange(edit self, keeper: Habits, now: Conditions, specks: [Speck]) {
   claim stays_liquid(old @cells, @cells, specks)
-
-  // Ice that has started goes on growing, and it does start in a cell that's below -5 °C.
-  claim every at, after in @cells {
-    before = (old @cells)[at]
-    if (before.ice > 0 or before.is_below(-5001)) and after.water > 0 { after.warmth > -334 }
-  }
+  claim is_never_too_cold(@cells)
 
   // Found first, so that ice creeps at most one cell in a step, in any direction.
   seeded = List.filled_by(@cells.size, at => has_seed(@cells, at, specks[at]))
   for at in 0..@cells.size {
     flow = physics.exchange(@cells[at], at / columns, keeper, now)
     @cells[at].exchange(flow, seeded[at])
+
+    // Thin water can cool by a degree in a step, which may take it past its speck's threshold.
+    if @cells[at].celsius() <= coldest_water { @cells[at].exchange(Exchange {}, true) }
   }
 
   cooling = physics.jar_cooling(@jar_warmth, now)
@@ -158,7 +170,7 @@ spec fn is_unreached(cells: [Cell], at: Int, speck: Speck) -> Bool {
 
 fn has_seed(cells: [Cell], at: Int, speck: Speck) -> Bool {
   claim if at < 100 and is_unreached(cells, at, speck) { not result }
-  claim if cells[at].ice > 0 or cells[at].is_below(-5001) { result }
+  claim if cells[at].ice > 0 { result }
 
   needed = speck.needs_beside * (cells[at].water + 10_000) / 15_000
   cells[at].ice > 0

@@ -26,6 +26,14 @@ test "ice creeps out from a few specks, with the air above freezing" {
   expect frozen_cells(history[clock.sunrise]) == cell_count
 }
 
+test "on a bitter night, water supercools past -4 °C, but never past -5 °C" {
+  keeper = Habits { layer: each(1, 2, 15), rest: 0, wall: 0, bed: :straw }
+  wet = live_through(weather.forecast(1, 4), keeper)
+    .flat_map(pool => pool.cells.filter(each => each.water > 0))
+  coldest = wet.min_by(each => each.celsius()) else panic("no water")
+  expect -5.0 < coldest.celsius() < -4.0
+}
+
 test "on a clear night, a wall can be too low or too tall" {
   expect harvest(1, steady) > harvest(1, Habits { ..steady, wall: each(0, 6) })
 }
