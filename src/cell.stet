@@ -45,6 +45,8 @@ pub type Cell {
   // Heat balances.
   claim @warmth - freezing_joules * @ice
     == @from_jar + @from_air + @from_ground + @from_sun - @to_sky - @to_vapor
+  // No heat is written off to vapor that didn't leave.
+  claim @to_vapor == 2500 * @evaporated
   // Every gram of ice has been paid for with heat that really left.
   claim @ice == 0
     or 334 * @ice <= @to_sky + @to_vapor - @from_jar - @from_air - @from_ground - @from_sun

@@ -59,8 +59,21 @@ pub fn Habits.describe(self, habit: Habit) -> Text {
 
 pub data Pour { column: Int, mm: Int, is_rightward: Bool }
 
+// The millimetres poured before this step, added up over the columns.
+pub spec fn Habits.mm_before(self, step: Int) -> Int {
+  claim if step >= 0 { 0 <= result <= 150 }
+
+  round = step * 6 / (60 + @rest)
+  columns_done = min(step * 6 % (60 + @rest) / 6, 10)
+  earlier = min(round * @layer, 15)
+  10 * earlier + columns_done * min(@layer, 15 - earlier)
+}
+
 // What the keeper pours during this step. Rounds go back and forth until the ration is used up.
 pub fn Habits.pour_at(self, step: Size) -> Pour? {
+  claim @mm_before(step + 1) == @mm_before(step) + (result?.mm else 0)
+  claim if result is some(pour) { 0 <= pour.column < 10 and 1 <= pour.mm <= @layer }
+
   minute = step * clock.step_minutes
   period = round_minutes + @rest
   round = minute / period

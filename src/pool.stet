@@ -82,6 +82,7 @@ pub fn live_through(weather: Weather, keeper: Habits) -> List<Pool> {
   var history: List<Pool> = [pool]
   for step, now in weather.steps {
     invariant history.size == step + 1 and history[step] == pool
+    invariant pool.jar == 1_500_000 - 10_000 * keeper.mm_before(step)
     invariant every done in 1..history.size {
       stays_liquid(history[done - 1].cells, history[done].cells, specks)
     }
@@ -101,6 +102,15 @@ pub fn live_through(weather: Weather, keeper: Habits) -> List<Pool> {
 }
 
 fn Pool.pour(edit self, pour: Pour) {
+  proved require 0 <= pour.column < 10 and 0 <= pour.mm * 10_000 <= @jar
+
+  // The layer leaves the jar, and lands in each cell of that column and no other.
+  claim @jar == old @jar - pour.mm * 10_000
+  claim every at, after in @cells {
+    after.poured
+      == (old @cells)[at].poured + if at % 10 == pour.column { pour.mm * 1000 } else { 0 }
+  }
+
   // Pouring makes no ice, and doesn't chill a cell that has none.
   claim every at, after in @cells {
     before = (old @cells)[at]
@@ -118,6 +128,9 @@ fn Pool.pour(edit self, pour: Pour) {
 fn Pool.exchange(edit self, keeper: Habits, now: Conditions, specks: [Speck]) {
   claim stays_liquid(old @cells, @cells, specks)
   claim is_never_too_cold(@cells)
+
+  // No water moves between cells, or leaves the jar.
+  claim @jar == old @jar and every at, after in @cells { after.poured == (old @cells)[at].poured }
 
   // Found first, so that ice creeps at most one cell in a step, in any direction.
   seeded = List.filled_by(@cells.size, at => has_seed(@cells, at, specks[at]))
