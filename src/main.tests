@@ -12,6 +12,17 @@ test "each night is printed" with scenarios {
   })
 }
 
+test "the seed chooses the season that's printed, and is 1 unless it's given" with scenarios {
+  (option, seed) = each(("", 1), ("--seed 7", 7), ("--seed=-9223372036854775808", Int.min_value()))
+  var season = Season.new(seed, rivals), other = Season.new(2, rivals)
+  first = season.play_night().text()
+  expect first != other.play_night().text()
+  with_tool(() => {
+    expect run_command("-n 1 --every 270 {option}").stdout
+      == "{first}\nOpen notebook/film.svg in a browser to watch.\n"
+  })
+}
+
 test "a season needs a night" with scenarios {
   with_tool(() => { expect run_command("--nights 0").exit_code == 2 })
 }

@@ -1,5 +1,7 @@
+import ./blame
 import ./habits { Habits }
 import ./keeper { rivals }
+import ./weather { Conditions, Weather }
 
 fn notes(page: Page) -> List<Text> {
   List.filled_by(page.verdicts.size, at => page.verdicts[at].note(page.night, at))
@@ -50,5 +52,70 @@ test "a note names the real margin, and the one habit that really changes" (
         expect note.ends_with(" {winner.keeper.name}'s {next.describe(changed[0])}.")
       }
     }
+  }
+}
+
+// All that a loser's note should say before the theft. `taken` is the winner's note of the last
+// dawn.
+fn lament(page: Page, at: Size, winner: Size, stolen: Habit, taken: Str) -> Text {
+  (mine, theirs) = (page.night.runs[at], page.night.runs[winner])
+  var words = "{theirs.kilos - mine.kilos} kg short."
+  for habit in Habit.all {
+    own = mine.keeper.habits.describe(habit)
+    if taken.ends_with(" {mine.keeper.name}'s {own}.") { words.add(" Beaten with MY {own}!") }
+  }
+
+  complaint = blame.complaint(mine.keeper.habits, theirs.keeper.habits, stolen)
+  if blame.excuse(mine, complaint) is some(excuse) { words.add(" {excuse.words()}") }
+  words
+}
+
+// Whichever pool a keeper has, a season like this has wins, grudges and ties.
+test "every printed line is about its own keeper, and only the heaviest are in parentheses" {
+  turn = each(0..4)
+  var season = Season.new(turn + 1, rivals[turn..] + rivals[..turn])
+  var earlier: List<Text> = ["", "", "", ""], printed = ""
+  for _ in 0..7 {
+    page = season.play_night()
+    lines = page.text().lines()
+    expect lines.size == 9
+    kilos = page.night.runs.map(run => run.kilos)
+    [.., second, top] = kilos.sorted() else panic("no rivals")
+    winner = kilos.find(top) else panic("no winner")
+    for at, run in page.night.runs {
+      (name, habits) = (run.keeper.name, run.keeper.habits)
+      weight = if run.kilos == top { "({top} kg)" } else { "{run.kilos} kg " }
+      described = Habit.all.map(habit => habits.describe(habit)).join(", ")
+      expect lines[1 + 2 * at].trim() == "{weight} {name}: {described}"
+
+      note = lines[2 + 2 * at].trim()
+      next = season.keepers[at].habits
+      if Habit.all.first_where(habit => next.differs(habits, habit)) is some(stolen) {
+        opening = lament(page, at, winner, stolen, earlier[winner])
+        closing = "{page.night.runs[winner].keeper.name}'s {next.describe(stolen)}."
+        verb = ["Taking", "Borrowing", "Fine. Copying", "Stealing"][at]
+        expect note == "{opening} {verb} {closing}"
+      } else if top == second {
+        expect note == "Dead heat at {top} kg. Hm."
+      } else {
+        expect note.starts_with("Won by {top - second} kg. ")
+      }
+    }
+
+    earlier = notes(page)
+    printed.add(page.text())
+  }
+
+  expect ["Won by", "Beaten with MY", "Dead heat"].all(words => printed.contains(words))
+}
+
+test "a night without ice has no parentheses, and no thefts" {
+  mild = forecast(1, 2)
+  warm = Weather { ..mild, steps: mild.steps.map(now => Conditions { ..now, air: 15.0 }) }
+  night = Night.play(warm, rivals)
+  page = Page { number: 2, night, verdicts: List.filled_by(4, at => judge(night, at, [])) }
+  expect not page.text().contains("(") and page.text().count("Not a kilo, for anyone.") == 4
+  for at, given in page.verdicts {
+    expect given.next_habits(page.night, at) == rivals[at].habits
   }
 }
