@@ -1,3 +1,5 @@
+import ./reading
+
 test "every stroke has whole points, and enough of them" {
   for code in 0..256 {
     strokes = alphabet.strokes(Char(u8(code))) else continue
@@ -22,4 +24,19 @@ test "wrapping keeps every word, and stays in the box" {
 test "a name in another script is typed in one piece, and markup in it is only text" {
   expect pieces("Taking بی بی's wall") == ["Taking", "بی بی's", "wall"]
   expect not Hand {}.write("<script>", point(0.0, 0.0)).text().contains("<script")
+}
+
+fn read_back(art: Html) -> Text { reading.words(art).map(word => word.text).join(" ") }
+
+test "every letter can be read back from its ink, however the hand shakes" (x: u8, y: u8) {
+  letters = List.filled_by(223, at => "{Char(u8(33 + at))}").filter(letter => can_write(letter))
+  text = "{letters.join("")} {letters.reversed().join("")}"
+  expect read_back(Hand {}.write(text, point(F64(x), F64(y)))) == text
+}
+
+test "a paragraph reads as it was given, from inside its box" {
+  note = "88 kg short. Beaten with MY 4 m wall! Warm ground leaked in 49 MJ."
+  height = each(40.0, 99.0)
+  art = Html.join(Hand { size: 13.5 }.paragraph(note, point(10.0, 20.0), 150.0, height))
+  expect reading.text_in(reading.words(art), point(10.0, 20.0), 150.0, height + 1.0) == note
 }

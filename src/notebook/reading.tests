@@ -1,0 +1,95 @@
+// Reads a drawing back from its ink, as a viewer would. Labels are ignored, since nobody sees them.
+import markup
+import ./alphabet
+import ./pen { Ink, Point, point }
+
+// `at` is the left end of its baseline.
+pub data Word { text: Text, at: Point, color: Text }
+
+// From top to bottom, and then from left to right.
+pub fn words(art: Html) -> List<Word> {
+  var found = List<Word>()
+  for tag in art.text().split('<') {
+    matrix = attribute(tag, "transform").strip_prefix("matrix(") else continue
+    [.., x, y] = numbers(matrix) else panic("a word has a place")
+    text = spell(attribute(tag, "d"))
+    found.push(Word { text, at: point(x, y), color: attribute(tag, "stroke") })
+  }
+
+  found.sort_with((a, b) => if (a.at.y - b.at.y).abs() < 5.0 {
+    a.at.x < b.at.x
+  } else {
+    a.at.y < b.at.y
+  })
+
+  found
+}
+
+// The words that start inside a box.
+pub fn text_in(page: [Word], corner: Point, width: F64, height: F64) -> Text {
+  page.filter(word => is_inside(word.at, corner, width, height)).map(word => word.text).join(" ")
+}
+
+pub fn is_inside(at: Point, corner: Point, width: F64, height: F64) -> Bool {
+  0.0 <= at.x - corner.x < width and 0.0 <= at.y - corner.y < height
+}
+
+fn attribute(tag: Str, name: Str) -> Str { tag.cut_text(" {name}='").1?.cut('\'').0 else "" }
+
+const separators = ascii_set_where(c => not c.is_digit() and c != '.' and c != '-')
+
+fn numbers(text: Str) -> List<F64> {
+  text.split_in(separators).filter_map(part => part.to_float())
+}
+
+data Letter { name: Char, strokes: List<List<Point>> }
+
+const letters: List<Letter> = List.filled_by(256, code => Char(u8(code))).filter_map(known_letter)
+
+fn known_letter(name: Char) -> Letter? {
+  strokes = (try alphabet.strokes(name)).words().map(stroke => {
+    digits = stroke.bytes.filter_map(digit => digit.to_digit(16))
+    digits.chunks(2).map(pair => point(6.0 * F64(pair[0]), 8.0 * (F64(pair[1]) - 9.0)))
+  })
+
+  if strokes.is_empty() { none } else { Letter { name, strokes } }
+}
+
+fn spell(path: Str) -> Text {
+  strokes = path.split('M').list()[1..].map(stroke => pen_points(stroke))
+  var text = "", done = 0, left = 0.0
+  while done < strokes.size {
+    // A Q starts out as an O, so the letter with the most strokes is the right one.
+    likely = letters.filter(letter => starts_with(strokes[done..], letter, left))
+    letter = likely.max_by(each => each.strokes.size) else panic("illegible after '{text}'")
+    text.push_char(letter.name)
+    done += letter.strokes.size
+    widest = letter.strokes.join([]).max_by(each => each.x) else panic("a letter has points")
+    left += widest.x + 16.0
+  }
+
+  text
+}
+
+// A curve gives the middle of each pair of inner points, from which the later one follows.
+fn pen_points(stroke: Str) -> List<Point> {
+  var points = numbers(stroke).chunks(2).map(pair => point(pair[0], pair[1]))
+  if stroke.contains("Q") {
+    for at in 2..points.size - 1 { points[at] = points[at - 1].mixed(points[at], 2.0) }
+  }
+
+  points
+}
+
+fn starts_with(strokes: [List<Point>], letter: Letter, left: F64) -> Bool {
+  if strokes.size < letter.strokes.size { return false }
+  for at, ideal in letter.strokes {
+    if strokes[at].size != ideal.size { return false }
+    for index, drawn in strokes[at] {
+      aim = ideal[index].moved(left, 0.0)
+      if (drawn.x - aim.x).abs() > 2.0 or (drawn.y - aim.y).abs() > 4.0 { return false }
+    }
+  }
+
+  true
+}
