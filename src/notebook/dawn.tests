@@ -1,5 +1,7 @@
-import /src/keeper { rivals }
+import /src/habits { Habit }
+import /src/keeper { Keeper, rivals }
 import /src/season { Season }
+import ./reading
 
 test "the last frame has each weight and note, and circles only the heaviest" {
   var season = Season.new(each(1, 2), rivals)
@@ -16,6 +18,88 @@ test "the last frame has each weight and note, and circles only the heaviest" {
       expect last.contains(scale(lane, run.kilos).text()) and last.contains("'{run.kilos} kg'")
       note: Html = "<g aria-label='{page.verdicts[lane].note(page.night, lane)}'/>"
       expect last.contains(note.text())
+    }
+  }
+}
+
+// The finished pages of a season, with the keepers as they'll start the next night. Each `turn`
+// moves everyone along by one pool.
+fn each_dawn(turn: Int, check: fn(Page, Html, [Keeper])) {
+  var season = Season.new(turn + 1, rivals[turn..] + rivals[..turn])
+  for _ in 0..6 {
+    page = season.play_night()
+    var film = Reel.new()
+    draw(edit film, page)
+    check(page, film.still(reel.frames - 1), season.keepers)
+  }
+}
+
+test "under each name is that keeper's own note, in their own ink" {
+  each_dawn(each(0..4), (page, art, _) => {
+    margin = reading.words(art).filter(word => word.at.x > margin_left)
+    var whole = List<Text>()
+    for lane, run in page.night.runs {
+      signed = "{run.keeper.name} {page.verdicts[lane].note(page.night, lane)}"
+      own = margin.filter(word => word.color == ink_of(lane).color)
+      expect own.map(word => word.text).join(" ") == signed
+      whole.push(signed)
+    }
+
+    expect reading.text_in(margin, point(margin_left, 400.0), 320.0, 500.0) == whole.join(" ")
+  })
+}
+
+test "a loser's card has one habit struck out, and beside it the winner's, which they then use" {
+  each_dawn(each(0..4), (page, art, next) => {
+    words = reading.words(art)
+    red = reading.lines(art, :red)
+    winner = page.night.champion() else panic("no winner")
+    for lane, run in page.night.runs {
+      for habit in Habit.all {
+        row = habit_line(lane, habit).moved(-10.0, -10.0)
+        beside = words.filter(word => reading.is_inside(word.at, row, 260.0, 15.0))
+        strikes = red.count(line => reading.is_inside(line[0], row, 20.0, 15.0))
+        if next[lane].habits.differs(run.keeper.habits, habit) {
+          expect beside.map(word => word.text).join(" ") == next[lane].habits.describe(habit)
+          expect beside.all(word => word.color == ink_of(winner).color) and strikes == 1
+        } else {
+          expect beside.is_empty() and strikes == 0
+        }
+      }
+    }
+  })
+}
+
+fn surrounds(line: [Point], middle: Point) -> Bool {
+  line.any(each => each.x < middle.x - 58.0)
+    and line.any(each => each.x > middle.x + 58.0)
+    and line.any(each => each.y < middle.y - 19.0)
+    and line.any(each => each.y > middle.y + 19.0)
+}
+
+test "the scale above each pool shows its harvest, and red ink goes around just the heaviest" {
+  each_dawn(each(0..4), (page, art, _) => {
+    words = reading.words(art)
+    red = reading.lines(art, :red)
+    for lane, run in page.night.runs {
+      above = point(pool_corner(lane).x, sky_top)
+      expect reading.text_in(words, above, pool_size, 60.0) == "{run.kilos} kg"
+      is_heaviest = page.night.runs.all(other => other.kilos <= run.kilos)
+      expect red.any(line => surrounds(line, above.moved(100.0, 40.0))) == is_heaviest
+    }
+  })
+}
+
+test "nobody is circled, and no note is begun, until every scale has settled" {
+  var season = Season.new(1, rivals), film = Reel.new()
+  page = season.play_night()
+  draw(edit film, page)
+  weights = page.night.runs.map(run => "{run.kilos} kg").join(" ")
+  for frame in 0..reel.frames {
+    art = film.still(frame)
+    words = reading.words(art)
+    if not reading.lines(art, :red).is_empty() or words.any(word => word.at.x > margin_left) {
+      expect reading.text_in(words, point(0.0, sky_top), margin_left, 60.0) == weights
     }
   }
 }

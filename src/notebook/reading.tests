@@ -34,6 +34,28 @@ pub fn is_inside(at: Point, corner: Point, width: F64, height: F64) -> Bool {
   0.0 <= at.x - corner.x < width and 0.0 <= at.y - corner.y < height
 }
 
+// The pairs of numbers in each line that's drawn in this ink, handwriting aside. The first pair is
+// where the line starts.
+pub fn lines(art: Html, ink: Ink) -> List<List<Point>> {
+  shapes(art, "stroke", ink).map(shape => pairs(shape))
+}
+
+fn shapes(art: Html, paint: Str, ink: Ink) -> List<Text> {
+  var found = List<Text>()
+  for tag in art.text().split('<') {
+    if attribute(tag, paint) == ink.color and attribute(tag, "transform") == "" {
+      for shape in attribute(tag, "d").split('M').list()[1..] { found.push(shape) }
+    }
+  }
+
+  found
+}
+
+fn pairs(shape: Str) -> List<Point> {
+  all = numbers(shape)
+  List.filled_by(all.size / 2, at => point(all[2 * at], all[2 * at + 1]))
+}
+
 fn attribute(tag: Str, name: Str) -> Str { tag.cut_text(" {name}='").1?.cut('\'').0 else "" }
 
 const separators = ascii_set_where(c => not c.is_digit() and c != '.' and c != '-')
@@ -73,7 +95,7 @@ fn spell(path: Str) -> Text {
 
 // A curve gives the middle of each pair of inner points, from which the later one follows.
 fn pen_points(stroke: Str) -> List<Point> {
-  var points = numbers(stroke).chunks(2).map(pair => point(pair[0], pair[1]))
+  var points = pairs(stroke)
   if stroke.contains("Q") {
     for at in 2..points.size - 1 { points[at] = points[at - 1].mixed(points[at], 2.0) }
   }
