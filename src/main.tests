@@ -1,5 +1,7 @@
 // These tests run the real main on a simulated machine.
 import server/scenarios { read_file, run_command, write_file }
+import ./notebook/pen { point }
+import ./notebook/reading
 
 fn with_tool(scene: fn()) { scenarios.run(main, autostart: false, scene) }
 
@@ -67,6 +69,21 @@ test "the film and a page for each dawn are saved" with scenarios {
     expect saved.starts_with("<svg ") and saved.ends_with("</svg>\n")
     expect saved.contains("begin='0s;film.end' dur='54000ms'")
     expect read_file("out/dawn-2.svg") is some(page) and page.contains("Night 2: cloudy")
+  })
+}
+
+test "the margin of each saved dawn has the notes that were printed for it" with scenarios {
+  with_tool(() => {
+    printed = run_command("out -n 2 --every 270 --seed 7 --keeper Ada --wall 0").stdout.lines()
+    for night in 0..2 {
+      notes = List.filled_by(4, lane => {
+        name = printed[10 * night + 2 * lane + 1][11..].cut(':').0
+        "{name} {printed[10 * night + 2 * lane + 2].trim()}"
+      })
+
+      page = reading.words(read_file("out/dawn-{night + 1}.svg") else panic("no page"))
+      expect reading.text_in(page, point(1120.0, 400.0), 320.0, 500.0) == notes.join(" ")
+    }
   })
 }
 

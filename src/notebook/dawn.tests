@@ -24,13 +24,13 @@ test "the last frame has each weight and note, and circles only the heaviest" {
 
 // The finished pages of a season, with the keepers as they'll start the next night. Each `turn`
 // moves everyone along by one pool.
-fn each_dawn(turn: Int, check: fn(Page, Html, [Keeper])) {
+fn each_dawn(turn: Int, check: fn(Page, Str, [Keeper])) {
   var season = Season.new(turn + 1, rivals[turn..] + rivals[..turn])
   for _ in 0..6 {
     page = season.play_night()
     var film = Reel.new()
     draw(edit film, page)
-    check(page, film.still(reel.frames - 1), season.keepers)
+    check(page, film.still(reel.frames - 1).xml(), season.keepers)
   }
 }
 
@@ -96,7 +96,7 @@ test "nobody is circled, and no note is begun, until every scale has settled" {
   draw(edit film, page)
   weights = page.night.runs.map(run => "{run.kilos} kg").join(" ")
   for frame in 0..reel.frames {
-    art = film.still(frame)
+    art = film.still(frame).xml()
     words = reading.words(art)
     if not reading.lines(art, :red).is_empty() or words.any(word => word.at.x > margin_left) {
       expect reading.text_in(words, point(0.0, sky_top), margin_left, 60.0) == weights

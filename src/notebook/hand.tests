@@ -26,7 +26,7 @@ test "a name in another script is typed in one piece, and markup in it is only t
   expect not Hand {}.write("<script>", point(0.0, 0.0)).text().contains("<script")
 }
 
-fn read_back(art: Html) -> Text { reading.words(art).map(word => word.text).join(" ") }
+fn read_back(art: Html) -> Text { reading.words(art.xml()).map(word => word.text).join(" ") }
 
 test "every letter can be read back from its ink, however the hand shakes" (x: u8, y: u8) {
   letters = List.filled_by(223, at => "{Char(u8(33 + at))}").filter(letter => can_write(letter))
@@ -38,5 +38,5 @@ test "a paragraph reads as it was given, from inside its box" {
   note = "88 kg short. Beaten with MY 4 m wall! Warm ground leaked in 49 MJ."
   height = each(40.0, 99.0)
   art = Html.join(Hand { size: 13.5 }.paragraph(note, point(10.0, 20.0), 150.0, height))
-  expect reading.text_in(reading.words(art), point(10.0, 20.0), 150.0, height + 1.0) == note
+  expect reading.text_in(reading.words(art.xml()), point(10.0, 20.0), 150.0, height + 1.0) == note
 }

@@ -1,5 +1,4 @@
 // Reads a drawing back from its ink, as a viewer would. Labels are ignored, since nobody sees them.
-import markup
 import ./alphabet
 import ./pen { Ink, Point, point }
 
@@ -7,9 +6,9 @@ import ./pen { Ink, Point, point }
 pub data Word { text: Text, at: Point, color: Text }
 
 // From top to bottom, and then from left to right.
-pub fn words(art: Html) -> List<Word> {
+pub fn words(svg: Str) -> List<Word> {
   var found = List<Word>()
-  for tag in art.text().split('<') {
+  for tag in svg.split('<') {
     matrix = attribute(tag, "transform").strip_prefix("matrix(") else continue
     [.., x, y] = numbers(matrix) else panic("a word has a place")
     text = spell(attribute(tag, "d"))
@@ -36,13 +35,13 @@ pub fn is_inside(at: Point, corner: Point, width: F64, height: F64) -> Bool {
 
 // The pairs of numbers in each line that's drawn in this ink, handwriting aside. The first pair is
 // where the line starts.
-pub fn lines(art: Html, ink: Ink) -> List<List<Point>> {
-  shapes(art, "stroke", ink).map(shape => pairs(shape))
+pub fn lines(svg: Str, ink: Ink) -> List<List<Point>> {
+  shapes(svg, "stroke", ink).map(shape => pairs(shape))
 }
 
-fn shapes(art: Html, paint: Str, ink: Ink) -> List<Text> {
+fn shapes(svg: Str, paint: Str, ink: Ink) -> List<Text> {
   var found = List<Text>()
-  for tag in art.text().split('<') {
+  for tag in svg.split('<') {
     if attribute(tag, paint) == ink.color and attribute(tag, "transform") == "" {
       for shape in attribute(tag, "d").split('M').list()[1..] { found.push(shape) }
     }
