@@ -2,7 +2,7 @@
 import /src/habits { Habit }
 import /src/keeper { rivals }
 import /src/season { Season }
-import ./layout { pool_corner, pool_size }
+import ./layout { cell_corner, pool_corner, pool_size }
 import ./reading
 
 fn page_of(night: Int) -> Page {
@@ -46,6 +46,65 @@ test "the heading and the cards show that night's keepers, and their ice so far"
       habits = Habit.all.map(habit => run.keeper.habits.describe(habit)).join(" ")
       expect reading.text_in(words, point(pool_corner(lane).x, 660.0), pool_size, 120.0)
         == "{run.keeper.name} {kilos} kg {habits}"
+    }
+  }
+}
+
+test "each pool has its own keeper's wall and bed" {
+  page = page_of(each(1, 3))
+  svg = still(shoot(page), 0)
+  for lane, run in page.night.runs {
+    corner = pool_corner(lane)
+    walls = reading.patches(svg, :mud)
+      .filter(each => each.corner.x == corner.x and each.width == pool_size)
+    expect walls.map(wall => wall.height / square) == [F64(run.keeper.habits.wall)]
+    has_straw =
+      reading.lines(svg, :sun).any(line => reading.is_inside(line[0], corner, 200.0, 200.0))
+    expect has_straw == (run.keeper.habits.bed == :straw)
+  }
+}
+
+test "in every pool, needles and water are drawn in just the cells that hold them" {
+  page = page_of(each(1, 2, 4))
+  film = shoot(page)
+  for frame in [0, 7, 40, 90, weighing] {
+    svg = still(film, frame)
+    needles = reading.lines(svg, :blue).map(line => line[0])
+    puddles = reading.patches(svg, :water).map(patch => patch.corner)
+    for lane, run in page.night.runs {
+      for at, cell in run.history[frame].cells {
+        corner = cell_corner(lane, at % 10, at / 10)
+        has_crystal = needles.any(root => reading.is_inside(root, corner.moved(6.9, 6.9), 6.2, 6.2))
+        expect has_crystal == (cell.ice > 0)
+        expect puddles.has(corner.moved(0.5, 0.5)) == (cell.water > 0)
+      }
+    }
+  }
+}
+
+// Whether one patch of this ink starts below `top`, and is as tall as its share of the ration, to
+// the tenth of a pixel that's saved.
+fn is_filled_to(svg: Str, ink: pen.Ink, top: pen.Point, grams: Int, full_height: F64) -> Bool {
+  found = reading.patches(svg, ink).filter(each => reading.is_inside(each.corner, top, 2.0, 62.0))
+  found.size == 1 and (found[0].height + full_height * F64(grams) / 1.5e6).abs() <= 0.051
+}
+
+test "the jar and the chart's latest bar show where each keeper's ration is" {
+  page = page_of(each(1, 2))
+  film = shoot(page)
+  for frame in [5, 60, weighing] {
+    svg = still(film, frame)
+    for lane, run in page.night.runs {
+      pool = run.history[frame]
+      jar = pool_corner(lane).moved(217.0, 150.0)
+      expect is_filled_to(svg, :water, jar, pool.jar, 40.0)
+
+      bar = point(pool_corner(lane).x + pool_size * F64(frame - 5) / 145.0, 779.0)
+      gone = pool.total(cell => cell.evaporated + cell.soaked)
+      expect is_filled_to(svg, :blue, bar, pool.total(cell => cell.ice), 60.0)
+      expect is_filled_to(svg, :water, bar, pool.total(cell => cell.water), 60.0)
+      expect is_filled_to(svg, :mud, bar, pool.jar, 60.0)
+      expect is_filled_to(svg, :pencil, bar, gone, 60.0)
     }
   }
 }

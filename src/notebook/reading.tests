@@ -39,6 +39,16 @@ pub fn lines(svg: Str, ink: Ink) -> List<List<Point>> {
   shapes(svg, "stroke", ink).map(shape => pairs(shape))
 }
 
+// A box that's filled from its bottom up has a negative height.
+pub data Patch { corner: Point, width: F64, height: F64 }
+
+pub fn patches(svg: Str, ink: Ink) -> List<Patch> {
+  shapes(svg, "fill", ink).filter_map(shape => {
+    [x, y, width, height, _] = numbers(shape) else return none
+    Patch { corner: point(x, y), width, height }
+  })
+}
+
 fn shapes(svg: Str, paint: Str, ink: Ink) -> List<Text> {
   var found = List<Text>()
   for tag in svg.split('<') {
