@@ -9,6 +9,15 @@ import ./season { Season }
 import ./stills { Stride }
 import ./weather { NightNumber }
 
+// The one way to remove a file is `remove_still`, which takes only a still's name.
+claim never uses files except [
+  files.read,
+  io.make_folders,
+  io.save,
+  io.save_with,
+  stills.remove_still,
+]
+
 // Rival ice keepers freeze desert pools, and steal each other's methods.
 data Options {
   folder: cli.File?,        // where to save the notebook, or else in ./notebook

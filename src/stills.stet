@@ -27,15 +27,50 @@ pub fn make_room(folder: Path) {
 }
 
 fn remove_numbered(folder: Path, prefix: Str, count: Int) {
+  proved require prefix == "dawn-" or prefix == "frame-"
+
   for name in io.list_names(folder) {
-    if is_numbered(name, prefix, count) { io.remove("{folder}/{name}", durable: false) }
+    if is_numbered(name, prefix, count) { remove_still(folder, name) }
   }
+}
+
+fn remove_still(folder: Path, name: Str) {
+  proved require is_still(name, "dawn-") or is_still(name, "frame-")
+
+  io.remove("{folder}/{name}", durable: false)
+}
+
+// There's nothing but digits and dashes between the prefix and .svg.
+spec fn is_still(name: [u8], prefix: [u8]) -> Bool {
+  name.size > prefix.size + 4
+    and name.starts_with(prefix)
+    and name.ends_with(".svg")
+    and every byte in name[prefix.size..name.size - 4] { byte.is_digit() or byte == '-' }
 }
 
 // Whether the name is the prefix, then `count` numbers with dashes between, and then .svg.
 fn is_numbered(name: Str, prefix: Str, count: Int) -> Bool {
+  claim if result { is_still(name, prefix) }
+
   numbers = name.strip_prefix(prefix)?.strip_suffix(".svg") else return false
+  proof digits_and_dashes(numbers)
   numbers.split('-').count() == count and numbers.split('-').all(each => each.to_u64() is not none)
+}
+
+proof fn digits_and_dashes(text: [u8]) {
+  claim if every part in text.parts('-') {
+    every byte in part { byte.is_digit() }
+  } {
+    every byte in text { byte.is_digit() or byte == '-' }
+  }
+
+  if text.find('-') is some(at) {
+    prove text == text[..at] + ['-'] + text[at + 1..]
+    parts_join(text[..at], '-', text[at + 1..])
+    digits_and_dashes(text[at + 1..])
+  } else {
+    parts_one(text, '-')
+  }
 }
 
 expect is_numbered("frame-01-250.svg", "frame-", 2)
