@@ -20,19 +20,21 @@ import xml.etree.ElementTree as xml
 def flat(elements):
     return [(part.tag, part.attrib) for element in elements for part in element.iter()]
 
-for folder in ["notebook", "odd"]:
-    for name in glob.glob(f"{folder}/dawn-*.svg"):
-        xml.parse(name)
-
-    film = list(xml.parse(f"{folder}/film.svg").getroot())[:-1]  # The last is the poster.
+for folder, nights in [("notebook", 4), ("odd", 1)]:
+    *film, (projector, *poster) = xml.parse(f"{folder}/film.svg").getroot()
     paper = [part for part in film if part.get("display") != "none"]
+    assert flat(paper + poster) == flat(xml.parse(f"{folder}/dawn-1.svg").getroot()), "poster"
+
     cels = []
     for timer, *art in film[len(paper):]:
         begin, length = (int(re.search(r"\d+", timer.get(key))[0]) for key in ["begin", "dur"])
         cels.append((begin, begin + length, art))
 
+    stills = [(f"{folder}/dawn-{night}.svg", night, 269) for night in range(1, nights + 1)]
     for name in glob.glob(f"{folder}/frames/*.svg"):
-        night, frame = map(int, re.findall(r"\d+", name))
+        stills.append((name, *map(int, re.findall(r"\d+", name))))
+
+    for name, night, frame in stills:
         now = ((night - 1) * 270 + frame) * 100
         shown = [part for begin, end, art in cels if begin <= now < end for part in art]
         assert flat(paper + shown) == flat(xml.parse(name).getroot()), name
