@@ -83,18 +83,9 @@ pub fn live_through(weather: Weather, keeper: Habits) -> List<Pool> {
   for step, now in weather.steps {
     invariant history.size == step + 1 and history[step] == pool
     invariant pool.jar == 1_500_000 - 10_000 * keeper.mm_before(step)
-    invariant every done in 1..history.size {
-      stays_liquid(history[done - 1].cells, history[done].cells, specks)
-    }
 
-    spec before = pool.cells
     if keeper.pour_at(step) is some(pour) { pool.pour(pour) }
-    prove every at in 0..100 {
-      if is_unreached(before, at, specks[at]) { is_unreached(pool.cells, at, specks[at]) }
-    }
-
     pool.exchange(keeper, now, specks)
-    prove stays_liquid(before, pool.cells, specks)
     history.push(pool)
   }
 

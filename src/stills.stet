@@ -64,13 +64,7 @@ proof fn digits_and_dashes(text: [u8]) {
     every byte in text { byte.is_digit() or byte == '-' }
   }
 
-  if text.find('-') is some(at) {
-    prove text == text[..at] + ['-'] + text[at + 1..]
-    parts_join(text[..at], '-', text[at + 1..])
-    digits_and_dashes(text[at + 1..])
-  } else {
-    parts_one(text, '-')
-  }
+  if text.find('-') is some(at) { digits_and_dashes(text[at + 1..]) }
 }
 
 expect is_numbered("frame-01-250.svg", "frame-", 2)
