@@ -103,3 +103,12 @@ test "nobody is circled, and no note is begun, until every scale has settled" {
     }
   }
 }
+
+test "only an outright winner cheers" {
+  each_dawn(
+    0,
+    (page, art, _) => for lane, given in page.verdicts {
+      expect art.contains(figures.posed(lane, :cheering, lane).xml()) == (given is :won(_))
+    },
+  )
+}

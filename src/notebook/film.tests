@@ -108,3 +108,27 @@ test "the jar and the chart's latest bar show where each keeper's ration is" {
     }
   }
 }
+
+test "the ticks over each pool are its own" {
+  page = page_of(1)
+  svg = still(shoot(page), 60)
+  for lane, run in page.night.runs {
+    var own = Reel.new()
+    ticks.draw(edit own, lane, run)
+    art = own.still(60).xml()
+    expect not art.is_empty() and svg.contains(art)
+  }
+}
+
+test "sunlight is drawn on just the rows that the sun is warming" {
+  page = page_of(each(1, 2))
+  glare = reading.patches(still(shoot(page), weighing), :sun)
+  for lane, run in page.night.runs {
+    for row in 0..10 {
+      foot = cell_corner(lane, 5, row).moved(0.0, square - 0.05)
+      is_lit = glare.any(patch => reading.is_inside(foot, patch.corner, patch.width, patch.height))
+      (before, after) = (run.history[weighing - 1], run.history[weighing])
+      expect is_lit == (after.cells[row * 10 + 5].from_sun > before.cells[row * 10 + 5].from_sun)
+    }
+  }
+}
