@@ -24,6 +24,9 @@
 - Ice starts at three specks of dust, in the same places in every pool, and creeps from cell to
   cell. Water that it hasn't reached supercools, and freezes by itself between -4 and -5 °C.
 - Harvests, and the amounts in excuses, are rounded down.
+- "Morning melted" is the most ice that the pool held from sunrise on, less what's weighed.
+- An entry of the running log appears when the page's clock reaches its time. Nobody is circled, and
+  no note is begun, until the scales have settled.
 - In a tie, the losers copy the leftmost winner.
 - A loser copies the habit that the two sets of books make look most costly. That guess may be bad.
 - Nobody invents a habit, so a long season ends in dead heats, often from the fifth or sixth night.

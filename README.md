@@ -29,26 +29,44 @@ clear, the second is cloudy, and the seed deals the rest.
 
 ## How sure is it?
 
-**Proved,** for every keeper and all weather:
+**Proved,** for every keeper and all weather, of any night that runs to its end:
 
-- Water balances to the gram and heat to the joule, in each cell, and in each pool with its jar.
+- Water balances to the gram and heat to the joule, in each cell, and in each pool with its jar. A
+  night starts with a full jar and a dry pool, and no keeper pours more than the jar holds.
 - No cell holds a gram of ice unless it has lost, overall, the 334 J that freezing it takes.
+- A pool has three specks of dust. A cell with no speck, no ice and no icy neighbor stays liquid down
+  to -4 °C, and no water is left without ice below -5 °C. Both are to a thousandth of a degree.
 - All the pools of a night are run from the same weather and ration, and the same habits make the
   same harvest in any pool.
 - The winners are just those with the heaviest harvest. Each loser starts the next night with one of
-  a winner's habits in place of a different one, and nothing else about anyone changes.
+  the leftmost winner's habits in place of a different one, and nothing else about anyone changes.
 - The facts behind the margin's notes agree with the night's record: who won and by how much, each
-  excuse, each grudge, and who was first to what.
+  excuse and each grudge. The morning's melt is counted from the most ice there was from sunrise on.
+- An excuse's words quote its figure, and no other number.
+- The running log has who was first to each milestone that anyone reached, in order of time.
+- A run removes no file unless its name is `dawn-` or `frame-`, then digits and dashes, then `.svg`.
 
-**Only tested:** putting those facts into words, the share of the sky that a wall hides, and all of
-the drawing, including that needles appear just where there's ice, that the ticks add up, that the
-right scale is circled, and that the film shows what the stills do. So are the rates at which heat
-flows, which are textbook formulas tuned for a good contest, and no guide to making real ice.
+The proofs stop at those facts and figures. They say nothing of what's printed or drawn from them.
 
-**Checked as it runs:** no keeper pours more than the jar holds.
+**Only tested:**
+
+- The rest of the wording, each line in the terminal, and that the options reach the season.
+- The words on the page. Tests read the handwriting back from its ink, and check the heading, the
+  cards and their corrections, the scales, whose note is under each name, and that an entry of the log
+  appears when the clock reaches its time. They can't tell whether a letter is well shaped.
+- The pictures: the circle, needles, water, ticks, sunlight, walls, straw, jars and charts agree with
+  the record in sample frames, and the film shows what the stills do. Of the sky and the keepers'
+  poses, only a little is checked.
+- That ice does start at the specks and creep, and that an earlier run's stills do get removed.
+- Which habit a loser blames, the share of the sky that a wall hides, and the forecast.
+- The rates at which heat flows, which are textbook formulas tuned for a good contest, and no guide
+  to making real ice.
+
+**Checked as it runs:** that the options are in range, and that each flow of heat is a finite number.
+It isn't proved that a run never stops on a failed check.
 
 ## The code
 
 In `src/`, a `cell` keeps the books, `physics` says what flows, and a `pool` lives through a `night`.
 Then `blame`, `verdict` and `diary` write the margin, and `season` carries out the thefts.
-`notebook/` only draws.
+`notebook/` only draws, and its `reading.tests` reads a drawing back for the tests.
