@@ -113,3 +113,11 @@ test "a second run replaces the first one's stills, and leaves other files alone
       and read_file("out/frames/best.svg") == "mine"
   })
 }
+
+test "a picture of the user's own is kept, though it's named like a still" with scenarios {
+  with_tool(() => {
+    write_file("pictures/dawn-2026.svg", "<svg>My own dawn</svg>")
+    expect run_command("pictures -n 1 --every 270").exit_code == 0
+    expect read_file("pictures/dawn-2026.svg") == "<svg>My own dawn</svg>"
+  })
+}
