@@ -33,5 +33,6 @@
 - A winner's parting shot, such as "Obviously.", is temper and not a report.
 - A keeper entered under a rival's name takes that rival's pool, so no two share a name.
 - A word that the notebook's alphabet can't spell is set in one of the viewer's fonts.
-- A run replaces `film.svg`, and first removes the folder's `dawn-N.svg` and `frames/frame-N-N.svg`
-  files. It leaves all other files alone.
+- A run first removes the folder's `dawn-N.svg` and `frames/frame-N-N.svg` files, but only those that
+  begin as the notebook's own do. It saves over whatever has the name of a file that it makes, and
+  leaves all other files alone.

@@ -29,15 +29,25 @@ pub fn make_room(folder: Path) {
 fn remove_numbered(folder: Path, prefix: Str, count: Int) {
   proved require prefix == "dawn-" or prefix == "frame-"
 
-  for name in io.list_names(folder) {
-    if is_numbered(name, prefix, count) { remove_still(folder, name) }
+  for entry in io.list(folder) {
+    if entry.stat.kind == :file and is_numbered(entry.name, prefix, count) {
+      remove_still(folder, entry.name)
+    }
   }
 }
 
+// A picture of the user's own may have such a name too, and is left alone.
 fn remove_still(folder: Path, name: Str) {
   proved require is_still(name, "dawn-") or is_still(name, "frame-")
 
-  io.remove("{folder}/{name}", durable: false)
+  claim before io.remove(removed, _) { is_from_notebook(removed) returned true }
+
+  file: Path = "{folder}/{name}"
+  if is_from_notebook(file) { io.remove(file, durable: false) }
+}
+
+fn is_from_notebook(file: Path) -> Bool {
+  io.open(file).read_exact(0, film.letterhead.size) == film.letterhead.bytes
 }
 
 // There's nothing but digits and dashes between the prefix and .svg.

@@ -33,16 +33,15 @@ pub fn shoot(page: Page) -> Reel {
   film
 }
 
-// What every file starts with: blank graph paper.
-pub fn opening() -> Text {
-  svg: Html = """
-    <svg xmlns='http://www.w3.org/2000/svg' viewBox='0 0 {page_width} {page_height}' fill='none' stroke-linecap='round' stroke-linejoin='round'>
-    <title>Ice Before Sunrise</title>
-    {graph_paper()}
+// The first lines of every file, by which a later run knows it for the notebook's.
+pub const letterhead: Text = """
+  <svg xmlns='http://www.w3.org/2000/svg' viewBox='0 0 {page_width} {page_height}' fill='none' stroke-linecap='round' stroke-linejoin='round'>
+  <title>Ice Before Sunrise</title>
 
-    """
-  svg.xml()
-}
+  """
+
+// What every file starts with: blank graph paper.
+pub fn opening() -> Text { "{letterhead}{graph_paper().xml()}\n" }
 
 pub const closing = "</svg>\n"
 
