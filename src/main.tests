@@ -1,5 +1,5 @@
 // These tests run the real main on a simulated machine.
-import server/scenarios { read_file, run_command, write_file }
+import server/scenarios { check_concurrent, read_file, run_command, write_file }
 import ./notebook/pen { point }
 import ./notebook/reading
 
@@ -119,5 +119,12 @@ test "a picture of the user's own is kept, though it's named like a still" with 
     write_file("pictures/dawn-2026.svg", "<svg>My own dawn</svg>")
     expect run_command("pictures -n 1 --every 270").exit_code == 0
     expect read_file("pictures/dawn-2026.svg") == "<svg>My own dawn</svg>"
+  })
+}
+
+test "two runs at once leave one season's notebook, and not a mix" with scenarios {
+  set_time_limit(120s)
+  with_tool(() => {
+    check_concurrent("out -n 1 --every 270 --keeper Ada", "out -n 1 --every 270 --seed 2")
   })
 }
