@@ -65,6 +65,11 @@ fn Options.lineup(self) -> List<Keeper> {
 
 // Only one night is in memory at a time, so a season can be as long as the disk allows.
 fn run(options: Options) {
+  // No file is saved or removed until this run has had its turn at the lock.
+  claim before io.save(_, _, _) { io.lock returned _ }
+  claim before io.save_with(_, _, _) { io.lock returned _ }
+  claim before io.remove(_, _) { io.lock returned _ }
+
   folder: Path = options.folder?.path() else "notebook"
   stills.make_room(folder)
   var season = Season.new(options.seed, options.lineup())
