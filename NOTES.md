@@ -36,3 +36,4 @@
 - A run first removes the folder's `dawn-N.svg` and `frames/frame-N-N.svg` files, but only those that
   begin as the notebook's own do. It saves over whatever has the name of a file that it makes, and
   leaves all other files alone.
+- A run waits while another is saving in the same folder, and then replaces its notebook.

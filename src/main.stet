@@ -12,6 +12,7 @@ import ./weather { NightNumber }
 // The one way to remove a file is `remove_still`, which takes only a still's name.
 claim never uses files except [
   files.read,
+  io.lock,
   io.make_folders,
   io.save,
   io.save_with,
@@ -65,12 +66,16 @@ fn Options.lineup(self) -> List<Keeper> {
 
 // Only one night is in memory at a time, so a season can be as long as the disk allows.
 fn run(options: Options) {
-  // No file is saved or removed until this run has had its turn at the lock.
+  // No file is saved or removed until the lock has been taken.
   claim before io.save(_, _, _) { io.lock returned _ }
   claim before io.save_with(_, _, _) { io.lock returned _ }
   claim before io.remove(_, _) { io.lock returned _ }
 
   folder: Path = options.folder?.path() else "notebook"
+  io.make_folders(folder)
+
+  // Runs that share a folder take turns, or it would end up with pages from both seasons.
+  _lock = io.lock("{folder}/")
   stills.make_room(folder)
   var season = Season.new(options.seed, options.lineup())
   io.save_with("{folder}/film.svg", add => {

@@ -19,7 +19,6 @@ pub fn save(folder: Path, night: Int, shots: Reel, stride: Stride) {
 
 // An earlier run's stills would otherwise pass for part of this season.
 pub fn make_room(folder: Path) {
-  io.make_folders(folder)
   frames: Path = "{folder}/frames"
   io.make_folders(frames)
   remove_numbered(folder, "dawn-", 1)
