@@ -128,3 +128,11 @@ test "two runs at once leave one season's notebook, and not a mix" with scenario
     check_concurrent("out -n 1 --every 270 --keeper Ada", "out -n 1 --every 270 --seed 2")
   })
 }
+
+test "a rival's name that's pasted with a no-break space takes that rival's pool" with scenarios {
+  with_tool(() => {
+    printed = run_command("-n 1 --every 270 --keeper Shirin\u{a0}").stdout
+    expect printed.lines()[3].ends_with(" Shirin: 3 mm layers, 60 min rests, 3 m wall, clay bed")
+    expect printed.contains("Golnar")
+  })
+}
