@@ -136,3 +136,27 @@ test "a rival's name that's pasted with a no-break space takes that rival's pool
     expect printed.contains("Golnar")
   })
 }
+
+fn lineup_for(name: Str) -> List<Keeper> {
+  Options { folder: none, keeper: name, layer: none, rest: none, wall: none, bed: none }.lineup()
+}
+
+// Spaces of several widths, and marks that have none.
+const spaces: List<Text> = ["", " ", "\u{a0}", "\u{2009}", "\u{202f}", "\u{3000}"]
+const unseen: List<Text> = ["", "\u{ad}", "\u{200b}", "\u{200c}", "\u{2060}", "\u{feff}"]
+
+test "a name that looks just like a rival's takes that rival's pool, and no other" {
+  (pool, space, mark) = (each(0..4), each(spaces), each(unseen))
+  name = rivals[pool].name
+  typed = each("{space}{mark}{name}", "{name}{space}{mark}", "{name[..2]}{mark}{name[2..]}{space}")
+  for at, keeper in lineup_for(typed) { expect (keeper == rivals[at]) == (at != pool) }
+}
+
+test "a name with nothing to see is refused" {
+  expect not is_name("{each(unseen)}{each(spaces)}{each(unseen)}")
+}
+
+test "a name keeps the marks that its spelling needs" {
+  name = each("علی\u{200c}رضا", "葛\u{e0100}", "Zoe\u{308}", "Shirin II")
+  expect lineup_for(name).map(keeper => keeper.name) == ["Bahram", "Shirin", "Kaveh", name]
+}
