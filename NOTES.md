@@ -31,7 +31,8 @@
 - A loser copies the habit that the two sets of books make look most costly. That guess may be bad.
 - Nobody invents a habit, so a long season ends in dead heats, often from the fifth or sixth night.
 - A winner's parting shot, such as "Obviously.", is temper and not a report.
-- A keeper entered under a rival's name takes that rival's pool, so no two share a name.
+- A keeper entered under a rival's name takes that rival's pool, so no two share a name. Spaces
+  at either end and invisible marks don't make a name different.
 - A word that the notebook's alphabet can't spell is set in one of the viewer's fonts.
 - A run first removes the folder's `dawn-N.svg` and `frames/frame-N-N.svg` files, but only those that
   begin as the notebook's own do. It saves over whatever has the name of a file that it makes, and

@@ -1,3 +1,4 @@
+import unicode
 import ./habits { Habits }
 
 pub data Keeper { name: Text, habits: Habits }
@@ -9,6 +10,22 @@ pub const rivals: List<Keeper> = [
   Keeper { name: "Kaveh", habits: Habits { layer: 5, rest: 240, wall: 6, bed: :clay } },
   Keeper { name: "Golnar", habits: Habits { layer: 2, rest: 120, wall: 1, bed: :straw } },
 ]
+
+// What a reader sees of a name. One that's pasted can bring odd spaces and invisible marks along.
+pub fn as_seen(name: Str) -> Text {
+  var seen = ""
+  for letter in name.chars {
+    if not unicode.is_default_ignorable(letter) { seen.push_char(letter) }
+  }
+
+  unicode.trim(seen)
+}
+
+// A name that looks like a rival's is that rival's. Any other keeps its marks, which it may need.
+pub fn name_from(typed: Str) -> Text {
+  seen = as_seen(typed)
+  if rivals.any(rival => rival.name == seen) { seen } else { unicode.trim(typed) }
+}
 
 // The rivals, with the user's keeper in the pool of the one who has that name, or else in the last.
 pub fn lineup_with(entrant: Keeper) -> List<Keeper> {

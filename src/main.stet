@@ -2,7 +2,7 @@ import cli
 import io
 import markup
 import ./habits { Bed, Habits, Layer, Rest, Wall }
-import ./keeper { Keeper, lineup_with, rivals }
+import ./keeper { Keeper, as_seen, lineup_with, name_from, rivals }
 import ./notebook/film
 import ./notebook/reel
 import ./season { Season }
@@ -49,7 +49,7 @@ Options is cli.Cli {
 type Name = Text where is_name(it), "needs a name that can be printed"
 
 fn is_name(text: Str) -> Bool {
-  not text.is_blank() and not text.char_list().any(letter => letter.is_unsafe_to_print())
+  not as_seen(text).is_empty() and not text.char_list().any(letter => letter.is_unsafe_to_print())
 }
 
 fn Options.lineup(self) -> List<Keeper> {
@@ -61,7 +61,7 @@ fn Options.lineup(self) -> List<Keeper> {
     bed: @bed else :clay,
   }
 
-  lineup_with(Keeper { name: name.trim(), habits })
+  lineup_with(Keeper { name: name_from(name), habits })
 }
 
 // Only one night is in memory at a time, so a season can be as long as the disk allows.
