@@ -132,3 +132,11 @@ test "sunlight is drawn on just the rows that the sun is warming" {
     }
   }
 }
+
+test "no sun is drawn on a pool before the log's first sun" {
+  page = page_of(1)
+  first =
+    diary.entries(page.night).first_where(entry => entry.milestone == :sunlit) else panic("no sun")
+  glare = reading.patches(still(shoot(page), first.step - 1), :sun)
+  expect not glare.any(patch => patch.width == pool_size)
+}
