@@ -1,6 +1,8 @@
-import /src/keeper { rivals }
+import /src/habits { Habits }
+import /src/keeper { Keeper, rivals }
 import /src/weather { forecast }
 import ./pen { Point }
+import ./reading
 
 // Reads back where each stroke of a drawing starts.
 fn roots(art: Html) -> List<Point> {
@@ -21,6 +23,26 @@ test "blue needles are drawn in just the cells that hold ice" {
       has_crystal =
         inked.any(root => (root.x - middle.x).abs() <= 3.1 and (root.y - middle.y).abs() <= 3.1)
       expect has_crystal == (cell.ice > 0)
+    }
+  }
+}
+
+test "behind any wall, each frame has sunlight on just the rows that the sun has just warmed" {
+  habits = Habits { ..rivals[0].habits, wall: each(0..=6) }
+  night = Night.play(forecast(1, each(1, 2)), [Keeper { name: "Someone", habits }])
+  history = night.runs[0].history
+  var film = Reel.new()
+  draw_sunlight(edit film, 0, habits.wall, night.weather)
+  for frame in 0..reel.frames {
+    glare = reading.patches(film.still(frame).xml(), :sun)
+    step = min(frame, weighing)
+    for row in 0..rows {
+      foot = cell_corner(0, 5, row).moved(0.0, square - 0.05)
+      is_lit = glare.any(patch => reading.is_inside(foot, patch.corner, patch.width, patch.height))
+      at = row * columns + 5
+      was_warmed =
+        step > 0 and history[step].cells[at].from_sun > history[step - 1].cells[at].from_sun
+      expect is_lit == was_warmed
     }
   }
 }
