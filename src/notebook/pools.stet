@@ -101,9 +101,10 @@ fn draw_water(edit film: Reel, lane: Int, run: Run) {
   }
 }
 
+// A frame shows the sunlight of the step that has just ended, as the pool's books and the log do.
 fn draw_sunlight(edit film: Reel, lane: Int, metres: Wall, weather: Weather) {
-  film.animate(0, reel.frames, frame => {
-    now = weather.after(frame)
+  film.animate(1, reel.frames, frame => {
+    now = weather.steps[min(frame, weighing) - 1]
     lit = List.filled_by(rows, row => physics.sunlit(metres, row, now.sun)).sum() * square
     if lit == 0.0 { return "" }
     patch = pen.box(pool_corner(lane).moved(0.0, pool_size - lit), pool_size, lit)
