@@ -6,6 +6,16 @@
 - **Does the user's keeper get a fifth pool?** The spec has four pools, so no: they take a rival's.
 - **Who wins a tie?** Everyone with the heaviest harvest, to the kilo that the scales show. If
   nobody has a kilo of ice, nobody wins and nobody copies.
+- **What should a run that's stopped, or runs out of disk, leave behind?** It leaves the earlier
+  film, beside whatever stills it has saved of the new season. It could instead remove that film at
+  the start, or keep the whole earlier notebook until the new one is ready.
+- **May a run save over the user's own `film.svg` or `dawn-1.svg`?** It does, without asking. It
+  could instead refuse that folder.
+- **Is "Morning melted" the pool's loss, or all that melted?** It's the loss, so ice that's still
+  growing in the shade offsets it. A note can say 88 kg when the cells melted 116.
+- **Is a wall's share of the sky the model's, or the exact one?** It's the model's ten rows, rounded
+  down. So a 2 m wall is said to hide 8%, where geometry gives 9.01%.
+- **Is "shirin" the rival Shirin?** No: capitals count, so those two can compete.
 
 ## Rules that must always hold
 1. No water appears or vanishes: each keeper's ration is all in the jar, the pool, the ice, the air

@@ -13,6 +13,8 @@ That prints four nights' results, and saves these in `notebook/`, or in a folder
 - `dawn-1.svg` and so on are the finished pages.
 - `frames/` has every 15th frame as a still. `--every 1` saves them all, for 10 frames a second.
 
+A run saves over any files with those names, and clears away an earlier run's other stills.
+
 ## Enter a keeper
 
     tmp/main my-season --keeper Ada --layer 2 --rest 30 --wall 4 --bed straw --nights 5 --seed 7
@@ -45,6 +47,7 @@ clear, the second is cloudy, and the seed deals the rest.
 - An excuse's words quote its figure, and no other number.
 - The running log has who was first to each milestone that anyone reached, in order of time.
 - A run removes no file unless its name is `dawn-` or `frame-`, then digits and dashes, then `.svg`.
+  That doesn't cover the files that it saves over.
 
 The proofs stop at those facts and figures. They say nothing of what's printed or drawn from them.
 
@@ -57,7 +60,10 @@ The proofs stop at those facts and figures. They say nothing of what's printed o
 - The pictures: the circle, needles, water, ticks, sunlight, walls, straw, jars and charts agree with
   the record in sample frames, and the film shows what the stills do. Of the sky and the keepers'
   poses, only a little is checked.
-- That ice does start at the specks and creep, and that an earlier run's stills do get removed.
+- That ice does start at the specks and creep.
+- That an earlier run's stills do get removed, that your own pictures with such names don't, and that
+  two runs in one folder take turns.
+- That a name which looks just like a rival's takes that rival's pool.
 - Which habit a loser blames, the share of the sky that a wall hides, and the forecast.
 - The rates at which heat flows, which are textbook formulas tuned for a good contest, and no guide
   to making real ice.
