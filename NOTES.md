@@ -1,21 +1,14 @@
 # Notes
 
 ## Open questions about the spec
+- **May an experiment make a stolen rest idle?** A keeper at 14 mm can steal a rest and then try a
+  15 mm flood, which has no use for it. That's allowed, since the rest is left alone and is theirs
+  the next night, marked unused. They could instead pass over that idea.
 - **When is "dawn"?** A wall can only hold off the sun if the sun gets a turn. So the sun rises at
   06:00 and the harvests are weighed at 08:30.
 - **Does the user's keeper get a fifth pool?** The spec has four pools, so no: they take a rival's.
 - **Who wins a tie?** Everyone with the heaviest harvest, to the kilo that the scales show. If
   nobody has a kilo of ice, nobody wins and nobody copies.
-- **What should a run that's stopped, or runs out of disk, leave behind?** It leaves the earlier
-  film, beside whatever stills it has saved of the new season. It could instead remove that film at
-  the start, or keep the whole earlier notebook until the new one is ready.
-- **May a run save over the user's own `film.svg` or `dawn-1.svg`?** It does, without asking. It
-  could instead refuse that folder.
-- **Is "Morning melted" the pool's loss, or all that melted?** It's the loss, so ice that's still
-  growing in the shade offsets it. A note can say 88 kg when the cells melted 116.
-- **Is a wall's share of the sky the model's, or the exact one?** It's the model's ten rows, rounded
-  down. So a 2 m wall is said to hide 8%, where geometry gives 9.01%.
-- **Is "shirin" the rival Shirin?** No: capitals count, so those two can compete.
 
 ## Rules that must always hold
 1. No water appears or vanishes: each keeper's ration is all in the jar, the pool, the ice, the air
@@ -24,8 +17,14 @@
 3. Ice grows only in a cell that has lost enough heat to pay for every gram of it.
 4. Everyone gets the same weather and the same ration, so the same habits make the same harvest.
 5. The heaviest harvest is the one that's circled. Each loser copies exactly one of the winner's
-   habits, and a winner changes nothing.
-6. Every note in the margin reports something that really happened.
+   habits, and the leftmost winner changes nothing.
+6. Every note in the margin reports something that really happened. Each theft and experiment in it
+   is in use the next night, and no other habit changes.
+7. From night 2 on, no two keepers start a night working alike. They work alike if all four habits
+   match, or if both flood and only their rests differ.
+8. Each total is exactly the sum of the kilos that the keeper's scales showed. The champions are just
+   those with the heaviest total above zero.
+9. Notes never touch each other, the log or the page's edge.
 
 ## Other rules
 - A pool is ten metres square, in cells of a metre, and a ration is 1500 L. Every night starts with
@@ -34,17 +33,31 @@
 - Ice starts at three specks of dust, in the same places in every pool, and creeps from cell to
   cell. Water that it hasn't reached supercools, and freezes by itself between -4 and -5 °C.
 - Harvests, and the amounts in excuses, are rounded down.
-- "Morning melted" is the most ice that the pool held from sunrise on, less what's weighed.
+- "Morning melted" is the most ice that the pool held from sunrise on, less what's weighed. So ice
+  that's still growing in the shade offsets it.
+- A wall's share of the sky is that of the model's ten rows, rounded down: 8% for a 2 m wall.
 - An entry of the running log appears when the page's clock reaches its time. Nobody is circled, and
   no note is begun, until the scales have settled.
 - In a tie, the losers copy the leftmost winner.
 - A loser copies the habit that the two sets of books make look most costly. That guess may be bad.
-- Nobody invents a habit, so a long season ends in dead heats, often from the fifth or sixth night.
+- After the thefts of every dawn, the winners take a turn from left to right, and then the others do.
+  Anyone who works like someone whose turn was earlier experiments, by changing one habit.
+- The ideas are: wall 1 m lower, layer 1 mm thinner, rest 60 minutes shorter, the other bed, wall 1 m
+  taller, layer 1 mm thicker, rest 60 minutes longer. A keeper goes round them, starting after the one
+  that they last used. They take the first that's in range, spares the habit just stolen, and leaves
+  them working like nobody else. If none does, they go round again with doubled steps.
+- A card shows a theft in the victim's ink and an experiment in the keeper's own. It marks the rest as
+  unused if the keeper floods that night. Its total takes in the harvest once the scales have settled.
+- The season's result goes heaviest first, with ties from left to right. "Won" counts dead heats.
+- The film holds its closing page for 15 seconds, and then loops.
+- A line never breaks between a figure and its unit, or inside "Air +3.7°C".
+- Water looks wet in the sun too. Only a dry bed turns the color of sand.
 - A winner's parting shot, such as "Obviously.", is temper and not a report.
 - A keeper entered under a rival's name takes that rival's pool, so no two share a name. Spaces
-  at either end and invisible marks don't make a name different.
+  at either end and invisible marks don't make a name different, but capitals do.
 - A word that the notebook's alphabet can't spell is set in one of the viewer's fonts.
 - A run first removes the folder's `dawn-N.svg` and `frames/frame-N-N.svg` files, but only those that
   begin as the notebook's own do. It saves over whatever has the name of a file that it makes, and
   leaves all other files alone.
+- A run that's stopped leaves the earlier film, beside whatever pages it has saved of the new season.
 - A run waits while another is saving in the same folder, and then replaces its notebook.
