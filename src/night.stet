@@ -50,7 +50,7 @@ pub fn Night.has_won(self, at: Size) -> Bool {
 }
 
 // The winner whom the losers copy, which in a tie is the leftmost.
-pub fn Night.champion(self) -> Size? {
+pub fn Night.leftmost_winner(self) -> Size? {
   claim if result is some(at) { at < @runs.size and @has_won(at) }
   claim if result is some(at) {
     every left in 0..at { @runs[left].kilos < @runs[at].kilos }

@@ -6,7 +6,7 @@ fn winners(night: Night) -> List<Int> { [0, 1, 2, 3].filter(at => night.has_won(
 test "the thin pourer wins the first night" {
   night = Night.play(forecast(1, 1), rivals)
   expect winners(night) == [1]
-  expect night.champion() == 1
+  expect night.leftmost_winner() == 1
 }
 
 test "changing pools changes no harvest" {
@@ -18,7 +18,7 @@ test "changing pools changes no harvest" {
 test "a tie has two winners, and the leftmost is copied" {
   night = Night.play(forecast(1, 1), [rivals[0], rivals[1], rivals[2], rivals[1]])
   expect winners(night) == [1, 3]
-  expect night.champion() == 1
+  expect night.leftmost_winner() == 1
 }
 
 test "nobody wins a night too warm for ice" {
@@ -26,5 +26,5 @@ test "nobody wins a night too warm for ice" {
   warm = Weather { ..mild, steps: mild.steps.map(now => Conditions { ..now, air: 15.0 }) }
   night = Night.play(warm, rivals)
   expect winners(night) == []
-  expect night.champion() is none
+  expect night.leftmost_winner() is none
 }

@@ -53,7 +53,7 @@ pub fn judge(night: Night, at: Size, earlier: [Verdict]) -> Verdict {
 
   claim is_true(result, night, at, earlier)
 
-  victim = night.champion() else return :no_ice
+  victim = night.leftmost_winner() else return :no_ice
   mine = night.runs[at]
   theirs = night.runs[victim]
   if night.has_won(at) {

@@ -53,7 +53,7 @@ test "a loser's card has one habit struck out, and beside it the winner's, which
   each_dawn(each(0..4), (page, art, next) => {
     words = reading.words(art)
     red = reading.lines(art, :red)
-    winner = page.night.champion() else panic("no winner")
+    winner = page.night.leftmost_winner() else panic("no winner")
     for lane, run in page.night.runs {
       for habit in Habit.all {
         row = habit_line(lane, habit).moved(-10.0, -10.0)
