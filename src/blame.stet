@@ -2,7 +2,7 @@
 // It's a guess, and may be a bad one. But the excuse that goes with it has to be true.
 import ./cell { freezing_joules }
 import ./clock
-import ./habits { Habit, Habits, Wall, ration_mm }
+import ./habits { Habit, Habits, Wall }
 import ./night { Run }
 import ./physics
 import ./pool { rows }
@@ -70,7 +70,7 @@ spec fn figure(excuse: Excuse) -> Int {
   }
 }
 
-// The habit to steal. It's none only if the two keepers work alike.
+// The habit to steal. It's none only if all their habits match.
 pub fn suspect(loser: Run, winner: Run) -> Habit? {
   claim if result is some(habit) { loser.keeper.habits.differs(winner.keeper.habits, habit) }
   claim (result is none) == (loser.keeper.habits == winner.keeper.habits)
@@ -147,7 +147,7 @@ fn percent_hidden(wall: Wall) -> Int {
 
 fn joules_blamed(loser: Run, winner: Run, habit: Habit) -> Int {
   // After a flood there's no second round, so the rest before it can't have mattered.
-  if habit == :rest and loser.keeper.habits.layer == ration_mm { return Int.min_value() }
+  if habit == :rest and loser.keeper.habits.is_flood() { return Int.min_value() }
 
   mine = loser.history[clock.steps]
   theirs = winner.history[clock.steps]

@@ -36,6 +36,16 @@ pub fn Habits.differs(self, other: Habits, habit: Habit) -> Bool {
   }
 }
 
+// A flood is over in one round, so it leaves the rest unused.
+pub fn Habits.is_flood(self) -> Bool { @layer == ration_mm }
+
+pub fn Habits.works_like(self, other: Habits) -> Bool {
+  @layer == other.layer
+    and @wall == other.wall
+    and @bed == other.bed
+    and (@rest == other.rest or @is_flood())
+}
+
 pub fn Habits.copying(self, other: Habits, habit: Habit) -> Habits {
   claim not result.differs(other, habit)
   claim every kept: Habit { kept == habit or not result.differs(self, kept) }
@@ -50,7 +60,7 @@ pub fn Habits.copying(self, other: Habits, habit: Habit) -> Habits {
 
 pub fn Habits.describe(self, habit: Habit) -> Text {
   match habit {
-    :layer => if @layer == ration_mm { "{@layer} mm flood" } else { "{@layer} mm layers" }
+    :layer => if @is_flood() { "{@layer} mm flood" } else { "{@layer} mm layers" }
     :rest => if @rest == 0 { "nonstop rounds" } else { "{@rest} min rests" }
     :wall => if @wall == 0 { "open horizon" } else { "{@wall} m wall" }
     :bed => "{@bed.name} bed"

@@ -30,3 +30,12 @@ test "habits in words" {
   expect Habit.all.map(habit => habits.describe(habit)).join(", ")
     == "2 mm layers, nonstop rounds, 3 m wall, straw bed"
 }
+
+test "keepers work alike if all habits match, or if both flood and only their rests differ" {
+  mine = Habits { layer: each(14, 15), rest: 30, wall: 2, bed: :clay }
+  other = Habits { layer: 3, rest: 90, wall: 4, bed: :straw }
+  expect mine.works_like(mine)
+  for habit in Habit.all {
+    expect mine.works_like(mine.copying(other, habit)) == (habit == :rest and mine.layer == 15)
+  }
+}
