@@ -1,18 +1,25 @@
 // The contest from night to night.
+import ./experiment { Contender, Experiment, Idea }
 import ./habits { Habit, count_differences }
 import ./keeper { Keeper }
 import ./night { Night }
 import ./verdict { Verdict, judge }
 import ./weather { NightNumber, forecast }
 
-// All that one page of the notebook records. There's a verdict for each run.
-pub data Page { number: NightNumber, night: Night, verdicts: List<Verdict> }
+// All that one page of the notebook records. Each list has an item for each run.
+pub data Page {
+  number: NightNumber,
+  night: Night,
+  verdicts: List<Verdict>,
+  experiments: List<Experiment?>,
+}
 
 pub type Season {
   seed: Int,
   pub readonly keepers: List<Keeper>,
   nights_played: Size = 0,
   last_verdicts: List<Verdict> = [],
+  last_ideas: List<Idea?>,  // The idea that each keeper last used, however long ago.
 }
   // A thief still has what they stole at the last dawn, and so does their victim.
   claim every at, given in @last_verdicts {
@@ -29,7 +36,7 @@ pub fn Season.new(seed: Int, take keepers: List<Keeper>) -> Season {
   claim result.seed == seed and result.keepers == old keepers
   claim result.nights_played == 0 and result.last_verdicts.is_empty()
 
-  Season { seed, keepers }
+  Season { seed, last_ideas: List.filled(keepers.size, none), keepers }
 }
 
 pub fn Season.play_night(edit self) -> Page {
@@ -43,13 +50,17 @@ pub fn Season.play_night(edit self) -> Page {
 
   claim @last_verdicts == result.verdicts
 
-  // A theft that's noted is carried out, and nothing else about anyone changes.
-  claim every at, given in result.verdicts { is_carried_out(given, old @keepers, at, @keepers[at]) }
+  // Each theft and experiment that's noted is carried out, and nothing else about anyone changes.
+  claim result.experiments.size == @keepers.size
+  claim every at, given in result.verdicts {
+    is_carried_out(given, result.experiments[at], old @keepers, at, @keepers[at])
+  }
 
-  // Whatever the notes say, the heaviest change nothing, and everyone else changes one habit.
+  // Whatever the notes say, being beaten changes one habit, and an experiment changes another.
   claim every at, mine in result.night.runs {
     is_beaten = any other in result.night.runs { other.kilos > mine.kilos }
-    count_differences(mine.keeper.habits, @keepers[at].habits) == if is_beaten { 1 } else { 0 }
+    count_differences(mine.keeper.habits, @keepers[at].habits)
+      == (if is_beaten { 1 } else { 0 }) + (if result.experiments[at] is none { 0 } else { 1 })
   }
 
   // "Beaten with MY 4 m wall!" is said only by a keeper whose own wall is the same as the winner's.
@@ -62,23 +73,49 @@ pub fn Season.play_night(edit self) -> Page {
   number = @nights_played + 1
   night = Night.play(forecast(@seed, number), @keepers)
   verdicts = List.filled_by(night.runs.size, at => judge(night, at, @last_verdicts))
-  @keepers = List.filled_by(night.runs.size, at => Keeper {
-    name: night.runs[at].keeper.name,
+  contenders = List.filled_by(night.runs.size, at => Contender {
     habits: verdicts[at].next_habits(night, at),
+    has_won: night.has_won(at),
+    stolen: if verdicts[at] is :lost(theft) { theft.habit } else { none },
+    last_idea: @last_ideas[at],
   })
 
+  experiments = experiment.plan(contenders)
+  @keepers = List.filled_by(night.runs.size, at => Keeper {
+    name: night.runs[at].keeper.name,
+    habits: experiments[at]?.habits else contenders[at].habits,
+  })
+
+  @last_ideas =
+    List.filled_by(night.runs.size, at => experiments[at]?.idea else contenders[at].last_idea)
   @nights_played = number
   @last_verdicts = verdicts
-  Page { number, night, verdicts }
+  Page { number, night, verdicts, experiments }
 }
 
-spec fn is_carried_out(given: Verdict, before: [Keeper], at: Size, after: Keeper) -> Bool {
-  :lost(theft) = given else return after == before[at]
+spec fn is_carried_out(
+  given: Verdict,
+  tried: Experiment?,
+  before: [Keeper],
+  at: Size,
+  after: Keeper,
+) -> Bool {
   after.name == before[at].name
-    and not after.habits.differs(before[theft.victim].habits, theft.habit)
-    and every kept: Habit {
-      kept == theft.habit or not after.habits.differs(before[at].habits, kept)
+    and every habit: Habit {
+      is_stolen = given is :lost(theft) and theft.habit == habit
+      is_tried = tried is some(made) and made.idea.habit == habit
+      after.habits.differs(before[at].habits, habit) == (is_stolen or is_tried)
     }
+    and (if given is :lost(theft) {
+      not after.habits.differs(before[theft.victim].habits, theft.habit)
+    })
+    and if tried is some(made) { after.habits == made.habits }
+}
+
+// A keeper's whole note in the margin.
+pub fn Page.note(self, at: Size) -> Text {
+  note = @verdicts[at].note(@night, at)
+  if @experiments[at] is some(made) { "{note} Experiment: {made.words()}." } else { note }
 }
 
 // The page as it's printed in a terminal, with the winner's harvest in parentheses.
@@ -88,7 +125,7 @@ pub fn Page.text(self) -> Text {
     weight = if @night.has_won(at) { "({run.kilos} kg)" } else { "{run.kilos} kg " }
     habits = Habit.all.map(habit => run.keeper.habits.describe(habit)).join(", ")
     text.add("{weight.pad_start(10)} {run.keeper.name}: {habits}\n")
-    text.add("             {@verdicts[at].note(@night, at)}\n")
+    text.add("             {@note(at)}\n")
   }
 
   text

@@ -1,10 +1,20 @@
 import ./blame
 import ./habits { Habits }
-import ./keeper { rivals }
+import ./keeper { lineup_with, rivals }
 import ./weather { Conditions, Weather }
 
-fn notes(page: Page) -> List<Text> {
-  List.filled_by(page.verdicts.size, at => page.verdicts[at].note(page.night, at))
+fn notes(page: Page) -> List<Text> { List.filled_by(page.verdicts.size, at => page.note(at)) }
+
+// A note without any experiment, and the habits that a keeper changed without one.
+fn before_experiment(note: Str, had: Habits, has: Habits) -> (Text, List<Habit>) {
+  var changed = Habit.all.filter(habit => has.differs(had, habit))
+  (opening, ending) = note.cut_text(" Experiment: ")
+  if ending is some(words) {
+    tried = changed.find_where(habit => words == "{has.describe(habit)}.") else panic("not in use")
+    _ = changed.remove(tried)
+  }
+
+  (opening, changed)
 }
 
 test "the opening nights' notes" {
@@ -22,15 +32,17 @@ test "the opening nights' notes" {
     == "88 kg short. Beaten with MY 4 m wall! Warm ground leaked in 49 MJ. Borrowing Golnar's straw bed."
 }
 
-test "keepers who work alike tie, and change nothing" {
+test "keepers who work alike tie, and then the one on the right experiments" {
   twins = [rivals[1], Keeper { ..rivals[1], name: "Twin" }]
   var season = Season.new(1, twins)
-  expect notes(season.play_night()).all(note => note == "Dead heat at 602 kg. Hm.")
-  expect season.keepers == twins
+  expect notes(season.play_night())
+    == ["Dead heat at 602 kg. Hm.", "Dead heat at 602 kg. Hm. Experiment: 3 m wall."]
+  expect season.keepers
+    == [twins[0], Keeper { ..twins[1], habits: Habits { ..twins[1].habits, wall: 3 } }]
 }
 
 // This reads the printed words, and compares them with what the keepers do on the next night.
-test "a note names the real margin, and the one habit that really changes" (
+test "a note names the real margin, and just the habits that really change" (
   seed: Int,
   newcomer: Habits,
 ) {
@@ -41,9 +53,9 @@ test "a note names the real margin, and the one habit that really changes" (
     runs = page.night.runs
     top = runs.map(run => run.kilos).max() else panic("no runs")
     winner = runs.first_where(run => run.kilos == top) else panic("no winner")
-    for at, note in notes(page) {
+    for at, whole in notes(page) {
       next = season.keepers[at].habits
-      changed = Habit.all.filter(habit => next.differs(runs[at].keeper.habits, habit))
+      (note, changed) = before_experiment(whole, runs[at].keeper.habits, next)
       if runs[at].kilos == top {
         expect changed.is_empty() and not note.contains("short")
       } else {
@@ -62,7 +74,7 @@ fn lament(page: Page, at: Size, winner: Size, stolen: Habit, taken: Str) -> Text
   var words = "{theirs.kilos - mine.kilos} kg short."
   for habit in Habit.all {
     own = mine.keeper.habits.describe(habit)
-    if taken.ends_with(" {mine.keeper.name}'s {own}.") { words.add(" Beaten with MY {own}!") }
+    if taken.contains(" {mine.keeper.name}'s {own}.") { words.add(" Beaten with MY {own}!") }
   }
 
   complaint = blame.complaint(mine.keeper.habits, theirs.keeper.habits, stolen)
@@ -70,10 +82,13 @@ fn lament(page: Page, at: Size, winner: Size, stolen: Habit, taken: Str) -> Text
   words
 }
 
-// Whichever pool a keeper has, a season like this has wins, grudges and ties.
+// Whichever pool a keeper has, a season like this has wins, grudges and experiments. A twin of the
+// first night's winner makes a tie.
 test "every printed line is about its own keeper, and only the heaviest are in parentheses" {
   turn = each(0..4)
-  var season = Season.new(turn + 1, rivals[turn..] + rivals[..turn])
+  has_twin = each(false, true)
+  keepers = if has_twin { lineup_with(Keeper { ..rivals[1], name: "Twin" }) } else { rivals }
+  var season = Season.new(turn + 1, keepers[turn..] + keepers[..turn])
   var earlier: List<Text> = ["", "", "", ""], printed = ""
   for _ in 0..7 {
     page = season.play_night()
@@ -88,9 +103,9 @@ test "every printed line is about its own keeper, and only the heaviest are in p
       described = Habit.all.map(habit => habits.describe(habit)).join(", ")
       expect lines[1 + 2 * at].trim() == "{weight} {name}: {described}"
 
-      note = lines[2 + 2 * at].trim()
       next = season.keepers[at].habits
-      if Habit.all.first_where(habit => next.differs(habits, habit)) is some(stolen) {
+      (note, changed) = before_experiment(lines[2 + 2 * at].trim(), habits, next)
+      if changed.first() is some(stolen) {
         opening = lament(page, at, winner, stolen, earlier[winner])
         closing = "{page.night.runs[winner].keeper.name}'s {next.describe(stolen)}."
         verb = ["Taking", "Borrowing", "Fine. Copying", "Stealing"][at]
@@ -106,16 +121,34 @@ test "every printed line is about its own keeper, and only the heaviest are in p
     printed.add(page.text())
   }
 
-  expect ["Won by", "Beaten with MY", "Dead heat"].all(words => printed.contains(words))
+  expect ["Won by", "Beaten with MY", "Experiment"].all(words => printed.contains(words))
+  expect not has_twin or printed.contains("Dead heat")
 }
 
 test "a night without ice has no parentheses, and no thefts" {
   mild = forecast(1, 2)
   warm = Weather { ..mild, steps: mild.steps.map(now => Conditions { ..now, air: 15.0 }) }
   night = Night.play(warm, rivals)
-  page = Page { number: 2, night, verdicts: List.filled_by(4, at => judge(night, at, [])) }
+  verdicts = List.filled_by(4, at => judge(night, at, []))
+  page = Page { number: 2, night, verdicts, experiments: List.filled(4, none) }
   expect not page.text().contains("(") and page.text().count("Not a kilo, for anyone.") == 4
   for at, given in page.verdicts {
     expect given.next_habits(page.night, at) == rivals[at].habits
+  }
+}
+
+test "over a long season, no two keepers start a later night working alike" {
+  entrant = Keeper { name: "Ada", habits: Habits { ..rivals[each(0, 1)].habits, rest: 0 } }
+  var season = Season.new(each(1, 6), lineup_with(entrant))
+  for _ in 0..25 {
+    _ = season.play_night()
+
+    // Alike keepers would pour the same, behind the same wall and on the same bed.
+    ways = season.keepers.map(keeper => {
+      habits = keeper.habits
+      (habits.wall, habits.bed, List.filled_by(400, step => habits.pour_at(step)))
+    })
+
+    expect ways.all(way => ways.count(other => other == way) == 1)
   }
 }

@@ -87,7 +87,7 @@ fn best_rival(night: Night, at: Size) -> Size {
   best
 }
 
-// The habits that keeper `at` takes into the next night.
+// The habits that keeper `at` has after any theft.
 pub fn Verdict.next_habits(self, night: Night, at: Size) -> Habits {
   mine = night.runs[at].keeper.habits
   if self is :lost(theft) {
@@ -97,7 +97,7 @@ pub fn Verdict.next_habits(self, night: Night, at: Size) -> Habits {
   }
 }
 
-// The note in the margin. Its last words show the keeper's temper, and report nothing.
+// The note in the margin, up to any experiment. A winner's last words show temper, not facts.
 pub fn Verdict.note(self, night: Night, at: Size) -> Text {
   match self {
     :won(lead) => "Won by {lead} kg. {gloats[(at + lead) % gloats.size]}"

@@ -1,13 +1,13 @@
 // The weighing: the scales fill, the winner is circled, and the notes are written in the margin.
 import markup
 import random
+import /src/habits { Habit }
 import /src/season { Page }
-import /src/verdict { Theft }
 import ./cards { habit_hand, habit_line }
 import ./figures
 import ./hand { Hand }
 import ./layout { hand_of, ink_of, margin_left, pool_corner, pool_size, sky_top, weighing }
-import ./pen { Point, point }
+import ./pen { Ink, Point, point }
 import ./reel { Reel }
 
 const loading_frames = 16
@@ -87,6 +87,7 @@ fn draw_reaction(edit film: Reel, page: Page, lane: Int) {
 
 fn draw_note(edit film: Reel, page: Page, lane: Int) {
   start = writing + lane * frames_per_note
+  finish = start + frames_per_note
   corner = point(margin_left + 20.0, 418.0 + 120.0 * F64(lane))
   hand = hand_of(lane, 13.5)
   name = page.night.runs[lane].keeper.name
@@ -94,30 +95,34 @@ fn draw_note(edit film: Reel, page: Page, lane: Int) {
   film.show(hand.write(name, corner, 270.0), start)
   film.show(pen.stroke(underline, hand.ink, 1.0), start)
 
-  note = page.verdicts[lane].note(page.night, lane)
+  note = page.note(lane)
   words = hand.paragraph(note, corner.moved(8.0, 2.0), 272.0, 99.0)
   for at, word in words {
     film.show(word, start + 1 + at * (frames_per_note - 1) / words.size)
   }
 
-  film.show("<g aria-label='{note}'/>", start + frames_per_note)
+  film.show("<g aria-label='{note}'/>", finish)
 
   if page.verdicts[lane] is :lost(theft) {
-    film.show(correction(page, lane, theft), start + frames_per_note)
+    stolen = page.night.runs[theft.victim].keeper.habits.describe(theft.habit)
+    film.show(correction(page, lane, theft.habit, stolen, ink_of(theft.victim)), finish)
+  }
+
+  if page.experiments[lane] is some(made) {
+    film.show(correction(page, lane, made.idea.habit, made.words(), hand.ink), finish)
   }
 }
 
 // The old habit is struck out on the card, and the new one goes beside it in its owner's ink.
-fn correction(page: Page, lane: Int, theft: Theft) -> Html {
-  at = habit_line(lane, theft.habit)
-  width = habit_hand.width(page.night.runs[lane].keeper.habits.describe(theft.habit))
-  stolen = page.night.runs[theft.victim].keeper.habits.describe(theft.habit)
+fn correction(page: Page, lane: Int, habit: Habit, words: Str, ink: Ink) -> Html {
+  at = habit_line(lane, habit)
+  width = habit_hand.width(page.night.runs[lane].keeper.habits.describe(habit))
   Html.join([
     pen.stroke(
       pen.curve(at.moved(-3.0, -2.0), at.moved(width / 2.0, -6.0), at.moved(width, -4.0)),
       :red,
       1.6,
     ),
-    Hand { ..habit_hand, ink: ink_of(theft.victim) }.write(stolen, at.moved(width + 10.0, 0.0)),
+    Hand { ..habit_hand, ink }.write(words, at.moved(width + 10.0, 0.0)),
   ])
 }

@@ -1,11 +1,14 @@
 import /src/habits { Habit }
-import /src/keeper { Keeper, rivals }
+import /src/keeper { Keeper, lineup_with, rivals }
 import /src/season { Season }
 import ./reading
 
+// The rivals, and a lineup whose first night is a dead heat that makes a winner experiment.
+const lineups: List<List<Keeper>> = [rivals, lineup_with(Keeper { ..rivals[1], name: "Twin" })]
+
 test "the last frame has each weight and note, and circles only the heaviest" {
-  var season = Season.new(each(1, 2), rivals)
-  for _ in 0..7 {  // Long enough to reach a dead heat.
+  var season = Season.new(each(1, 2), each(lineups))
+  for _ in 0..7 {
     page = season.play_night()
     var film = Reel.new()
     draw(edit film, page)
@@ -16,7 +19,7 @@ test "the last frame has each weight and note, and circles only the heaviest" {
       is_heaviest = page.night.runs.all(other => other.kilos <= run.kilos)
       expect last.contains("winner of pool {lane + 1}") == is_heaviest
       expect last.contains(scale(lane, run.kilos).text()) and last.contains("'{run.kilos} kg'")
-      note: Html = "<g aria-label='{page.verdicts[lane].note(page.night, lane)}'/>"
+      note: Html = "<g aria-label='{page.note(lane)}'/>"
       expect last.contains(note.text())
     }
   }
@@ -25,12 +28,14 @@ test "the last frame has each weight and note, and circles only the heaviest" {
 // The finished pages of a season, with the keepers as they'll start the next night. Each `turn`
 // moves everyone along by one pool.
 fn each_dawn(turn: Int, check: fn(Page, Str, [Keeper])) {
-  var season = Season.new(turn + 1, rivals[turn..] + rivals[..turn])
-  for _ in 0..6 {
-    page = season.play_night()
-    var film = Reel.new()
-    draw(edit film, page)
-    check(page, film.still(reel.frames - 1).xml(), season.keepers)
+  for (keepers, nights) in [(lineups[0], 6), (lineups[1], 1)] {
+    var season = Season.new(turn + 1, keepers[turn..] + keepers[..turn])
+    for _ in 0..nights {
+      page = season.play_night()
+      var film = Reel.new()
+      draw(edit film, page)
+      check(page, film.still(reel.frames - 1).xml(), season.keepers)
+    }
   }
 }
 
@@ -39,7 +44,7 @@ test "under each name is that keeper's own note, in their own ink" {
     margin = reading.words(art).filter(word => word.at.x > margin_left)
     var whole = List<Text>()
     for lane, run in page.night.runs {
-      signed = "{run.keeper.name} {page.verdicts[lane].note(page.night, lane)}"
+      signed = "{run.keeper.name} {page.note(lane)}"
       own = margin.filter(word => word.color == ink_of(lane).color)
       expect own.map(word => word.text).join(" ") == signed
       whole.push(signed)
@@ -49,7 +54,7 @@ test "under each name is that keeper's own note, in their own ink" {
   })
 }
 
-test "a loser's card has one habit struck out, and beside it the winner's, which they then use" {
+test "each habit that changes is struck out, with the new one in the winner's ink or the keeper's own" {
   each_dawn(each(0..4), (page, art, next) => {
     words = reading.words(art)
     red = reading.lines(art, :red)
@@ -61,7 +66,10 @@ test "a loser's card has one habit struck out, and beside it the winner's, which
         strikes = red.count(line => reading.is_inside(line[0], row, 20.0, 15.0))
         if next[lane].habits.differs(run.keeper.habits, habit) {
           expect beside.map(word => word.text).join(" ") == next[lane].habits.describe(habit)
-          expect beside.all(word => word.color == ink_of(winner).color) and strikes == 1
+          is_own_idea =
+            page.note(lane).ends_with(" Experiment: {next[lane].habits.describe(habit)}.")
+          ink = ink_of(if is_own_idea { lane } else { winner })
+          expect beside.all(word => word.color == ink.color) and strikes == 1
         } else {
           expect beside.is_empty() and strikes == 0
         }
