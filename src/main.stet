@@ -6,6 +6,7 @@ import ./keeper { Keeper, as_seen, lineup_with, name_from, rivals }
 import ./notebook/film
 import ./notebook/reel
 import ./season { Season }
+import ./standings
 import ./stills { Stride }
 import ./weather { NightNumber }
 
@@ -64,7 +65,7 @@ fn Options.lineup(self) -> List<Keeper> {
   lineup_with(Keeper { name: name_from(name), habits })
 }
 
-// Only one night is in memory at a time, so a season can be as long as the disk allows.
+// Only one night's pools are in memory at a time, so a season can be as long as the disk allows.
 fn run(options: Options) {
   // No file is saved or removed until the lock has been taken.
   claim before io.save(_, _, _) { io.lock returned _ }
@@ -91,6 +92,7 @@ fn run(options: Options) {
       stills.save(folder, page.number, shots, options.stride)
     }
 
+    Console.print(standings.text(season.tallies))
     add(reel.projector(options.nights, poster))
     add(film.closing)
   })

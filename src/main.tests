@@ -21,7 +21,7 @@ test "the seed chooses the season that's printed, and is 1 unless it's given" wi
   expect first != other.play_night().text()
   with_tool(() => {
     expect run_command("-n 1 --every 270 {option}").stdout
-      == "{first}\nOpen notebook/film.svg in a browser to watch.\n"
+      == "{first}\n{standings.text(season.tallies)}\nOpen notebook/film.svg in a browser to watch.\n"
   })
 }
 

@@ -3,6 +3,7 @@ import ./experiment { Contender, Experiment, Idea }
 import ./habits { Habit, count_differences }
 import ./keeper { Keeper }
 import ./night { Night }
+import ./standings { Harvest, Tally, printed_weight }
 import ./verdict { Verdict, judge }
 import ./weather { NightNumber, forecast }
 
@@ -17,6 +18,7 @@ pub data Page {
 pub type Season {
   seed: Int,
   pub readonly keepers: List<Keeper>,
+  pub readonly tallies: List<Tally>,
   nights_played: Size = 0,
   last_verdicts: List<Verdict> = [],
   last_ideas: List<Idea?>,  // The idea that each keeper last used, however long ago.
@@ -35,8 +37,13 @@ spec fn share(keepers: [Keeper], a: Int, b: Int, habit: Habit) -> Bool {
 pub fn Season.new(seed: Int, take keepers: List<Keeper>) -> Season {
   claim result.seed == seed and result.keepers == old keepers
   claim result.nights_played == 0 and result.last_verdicts.is_empty()
+  claim result.tallies.size == result.keepers.size
+  claim every at, tally in result.tallies {
+    tally.name == result.keepers[at].name and tally.harvests.is_empty()
+  }
 
-  Season { seed, last_ideas: List.filled(keepers.size, none), keepers }
+  tallies = keepers.map(keeper => Tally { name: keeper.name })
+  Season { seed, tallies, last_ideas: List.filled(keepers.size, none), keepers }
 }
 
 pub fn Season.play_night(edit self) -> Page {
@@ -70,6 +77,14 @@ pub fn Season.play_night(edit self) -> Page {
     }
   }
 
+  // Each tally gains what its keeper's scales showed, and a win if that was circled.
+  claim @tallies.size == @keepers.size
+  claim every at, tally in @tallies {
+    earlier = (old @tallies)[at]
+    tonight = Harvest { kilos: result.night.runs[at].kilos, has_won: result.night.has_won(at) }
+    tally.name == earlier.name and tally.harvests == earlier.harvests + [tonight]
+  }
+
   number = @nights_played + 1
   night = Night.play(forecast(@seed, number), @keepers)
   verdicts = List.filled_by(night.runs.size, at => judge(night, at, @last_verdicts))
@@ -88,6 +103,10 @@ pub fn Season.play_night(edit self) -> Page {
 
   @last_ideas =
     List.filled_by(night.runs.size, at => experiments[at]?.idea else contenders[at].last_idea)
+  for at, run in night.runs {
+    @tallies[at].harvests.push(Harvest { kilos: run.kilos, has_won: night.has_won(at) })
+  }
+
   @nights_played = number
   @last_verdicts = verdicts
   Page { number, night, verdicts, experiments }
@@ -122,9 +141,9 @@ pub fn Page.note(self, at: Size) -> Text {
 pub fn Page.text(self) -> Text {
   var text = "Night {@number}: {@night.weather.kind.title}\n"
   for at, run in @night.runs {
-    weight = if @night.has_won(at) { "({run.kilos} kg)" } else { "{run.kilos} kg " }
+    weight = printed_weight(run.kilos, @night.has_won(at))
     habits = Habit.all.map(habit => run.keeper.habits.describe(habit)).join(", ")
-    text.add("{weight.pad_start(10)} {run.keeper.name}: {habits}\n")
+    text.add("{weight} {run.keeper.name}: {habits}\n")
     text.add("             {@note(at)}\n")
   }
 
