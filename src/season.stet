@@ -13,6 +13,7 @@ pub data Page {
   night: Night,
   verdicts: List<Verdict>,
   experiments: List<Experiment?>,
+  totals_at_dusk: List<Int>,
 }
 
 pub type Season {
@@ -77,6 +78,8 @@ pub fn Season.play_night(edit self) -> Page {
     }
   }
 
+  claim result.totals_at_dusk == (old @tallies).map(tally => tally.total())
+
   // Each tally gains what its keeper's scales showed, and a win if that was circled.
   claim @tallies.size == @keepers.size
   claim every at, tally in @tallies {
@@ -103,13 +106,14 @@ pub fn Season.play_night(edit self) -> Page {
 
   @last_ideas =
     List.filled_by(night.runs.size, at => experiments[at]?.idea else contenders[at].last_idea)
+  totals_at_dusk = @tallies.map(tally => tally.total())
   for at, run in night.runs {
     @tallies[at].harvests.push(Harvest { kilos: run.kilos, has_won: night.has_won(at) })
   }
 
   @nights_played = number
   @last_verdicts = verdicts
-  Page { number, night, verdicts, experiments }
+  Page { number, night, verdicts, experiments, totals_at_dusk }
 }
 
 spec fn is_carried_out(

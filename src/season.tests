@@ -130,7 +130,14 @@ test "a night without ice has no parentheses, and no thefts" {
   warm = Weather { ..mild, steps: mild.steps.map(now => Conditions { ..now, air: 15.0 }) }
   night = Night.play(warm, rivals)
   verdicts = List.filled_by(4, at => judge(night, at, []))
-  page = Page { number: 2, night, verdicts, experiments: List.filled(4, none) }
+  page = Page {
+    number: 2,
+    night,
+    verdicts,
+    experiments: List.filled(4, none),
+    totals_at_dusk: [0, 0, 0, 0],
+  }
+
   expect not page.text().contains("(") and page.text().count("Not a kilo, for anyone.") == 4
   for at, given in page.verdicts {
     expect given.next_habits(page.night, at) == rivals[at].habits

@@ -5,7 +5,7 @@ import /src/habits { Habit }
 import /src/night { Run }
 import /src/pool { Pool, ration_grams }
 import ./hand { Hand }
-import ./layout { hand_of, pool_corner, pool_size, weighing }
+import ./layout { hand_of, pool_corner, pool_size, settled, weighing }
 import ./pen { Ink, Point, point }
 import ./reel { Reel }
 import ./ticks
@@ -64,6 +64,14 @@ pub fn draw(edit film: Reel, lane: Int, run: Run) {
   film.show(pen.stroke(frame, :pencil, 1.0))
 }
 
+// Tonight's harvest counts only once the scales have settled.
+pub fn draw_total(edit film: Reel, lane: Int, at_dusk: Int, harvest: Int) {
+  hand = hand_of(lane, 12.0)
+  at = point(pool_corner(lane).x, chart_bottom + 19.0)
+  film.show(hand.write("Total so far: {at_dusk} kg", at, pool_size), 0, settled)
+  film.show(hand.write("Total so far: {at_dusk + harvest} kg", at, pool_size), settled)
+}
+
 // Nothing scales a bar to fit. It reaches the top because the water balances.
 fn bar(pool: Pool, left: F64) -> Html {
   width = pool_size * F64(steps_per_bar) / F64(weighing) - 1.0
@@ -82,7 +90,7 @@ fn bar(pool: Pool, left: F64) -> Html {
 pub fn legend() -> Html {
   hand = Hand { size: 10.0 }
   lead = "The {ration_grams / 1000} L ration, from dusk to weighing:"
-  var at = point(60.0, 876.0)
+  var at = point(60.0, 886.0)
   var parts: List<Html> = [hand.write(lead, at)]
   at.x += hand.width(lead) + 14.0
   for place in Place.all {

@@ -6,12 +6,12 @@ import /src/season { Page }
 import ./cards { habit_hand, habit_line }
 import ./figures
 import ./hand { Hand }
-import ./layout { hand_of, ink_of, margin_left, pool_corner, pool_size, sky_top, weighing }
+import ./layout { hand_of, ink_of, margin_left, pool_corner, pool_size, settled, sky_top, weighing }
 import ./pen { Ink, Point, point }
 import ./reel { Reel }
 
-const loading_frames = 16
-const circling = weighing + loading_frames + 2
+const loading_frames = settled - weighing
+const circling = settled + 2
 const circling_frames = 7
 const writing = circling + circling_frames
 const frames_per_note = 14

@@ -26,6 +26,7 @@ pub fn shoot(page: Page) -> Reel {
     ticks.draw(edit film, lane, run)
     figures.draw(edit film, lane, run)
     cards.draw(edit film, lane, run)
+    cards.draw_total(edit film, lane, page.totals_at_dusk[lane], run.kilos)
   }
 
   draw_diary(edit film, page.night)

@@ -50,6 +50,25 @@ test "the heading and the cards show that night's keepers, and their ice so far"
   }
 }
 
+test "each card's total takes in tonight's harvest just when every scale has settled" {
+  var season = Season.new(1, rivals), totals = [0, 0, 0, 0]
+  for _ in 0..3 {
+    page = season.play_night()
+    film = shoot(page)
+    weights = page.night.runs.map(run => "{run.kilos} kg").join(" ")
+    for frame in [0, weighing, layout.settled - 1, layout.settled, reel.frames - 1] {
+      words = reading.words(still(film, frame))
+      has_settled = reading.text_in(words, point(0.0, 80.0), margin_left, 60.0) == weights
+      for lane, run in page.night.runs {
+        expect reading.text_in(words, point(pool_corner(lane).x, 845.0), pool_size, 20.0)
+          == "Total so far: {totals[lane] + if has_settled { run.kilos } else { 0 }} kg"
+      }
+    }
+
+    for lane, run in page.night.runs { totals[lane] += run.kilos }
+  }
+}
+
 test "each pool has its own keeper's wall and bed" {
   page = page_of(each(1, 3))
   svg = still(shoot(page), 0)

@@ -11,7 +11,8 @@ pub const sky_top = 80.0
 pub const horizon = 380.0  // The walls stand on this line, and the pools lie below it.
 pub const pool_size = 200.0
 
-pub const weighing = clock.steps  // The frame in which the night ends.
+pub const weighing = clock.steps   // The frame in which the night ends.
+pub const settled = weighing + 16  // The frame in which the last scale comes to rest.
 
 // The top left corner of a keeper's pool.
 pub fn pool_corner(lane: Int) -> Point { point(60.0 + 260.0 * F64(lane), horizon) }
