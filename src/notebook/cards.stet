@@ -1,7 +1,7 @@
 // Under each pool: who keeps it, how, and where the ration is as the night goes on.
 import markup
 import random
-import /src/habits { Habit }
+import /src/habits { Habit, Habits }
 import /src/night { Run }
 import /src/pool { Pool, ration_grams }
 import ./hand { Hand }
@@ -39,11 +39,17 @@ pub fn habit_line(lane: Int, habit: Habit) -> Point {
   point(pool_corner(lane).x, name_y + 23.0 + 20.0 * F64(Int(habit)))
 }
 
+// What that line says.
+pub fn habit_words(habits: Habits, habit: Habit) -> Text {
+  words = habits.describe(habit)
+  if habit == :rest and habits.is_flood() { "{words} (unused)" } else { words }
+}
+
 pub fn draw(edit film: Reel, lane: Int, run: Run) {
   left = pool_corner(lane).x
   film.show(hand_of(lane, 18.0).write(run.keeper.name, point(left, name_y), 128.0))
   for habit in Habit.all {
-    film.show(habit_hand.write(run.keeper.habits.describe(habit), habit_line(lane, habit)))
+    film.show(habit_hand.write(habit_words(run.keeper.habits, habit), habit_line(lane, habit)))
   }
 
   figures = Hand { ink: :blue, size: 13.0 }

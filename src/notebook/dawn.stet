@@ -3,7 +3,7 @@ import markup
 import random
 import /src/habits { Habit }
 import /src/season { Page }
-import ./cards { habit_hand, habit_line }
+import ./cards { habit_hand, habit_line, habit_words }
 import ./figures
 import ./hand { Hand }
 import ./layout { hand_of, ink_of, margin_left, pool_corner, pool_size, settled, sky_top, weighing }
@@ -116,7 +116,7 @@ fn draw_note(edit film: Reel, page: Page, lane: Int) {
 // The old habit is struck out on the card, and the new one goes beside it in its owner's ink.
 fn correction(page: Page, lane: Int, habit: Habit, words: Str, ink: Ink) -> Html {
   at = habit_line(lane, habit)
-  width = habit_hand.width(page.night.runs[lane].keeper.habits.describe(habit))
+  width = habit_hand.width(habit_words(page.night.runs[lane].keeper.habits, habit))
   Html.join([
     pen.stroke(
       pen.curve(at.moved(-3.0, -2.0), at.moved(width / 2.0, -6.0), at.moved(width, -4.0)),

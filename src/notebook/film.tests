@@ -1,5 +1,6 @@
 // These tests read whole frames, as they're saved.
-import /src/habits { Habit }
+import /src/experiment { Experiment }
+import /src/habits { Habit, Habits }
 import /src/keeper { rivals }
 import /src/season { Season }
 import ./layout { cell_corner, pool_corner, pool_size }
@@ -43,11 +44,25 @@ test "the heading and the cards show that night's keepers, and their ice so far"
 
     for lane, run in page.night.runs {
       kilos = run.history[frame].cells.sum(cell => cell.ice) / 1000
-      habits = Habit.all.map(habit => run.keeper.habits.describe(habit)).join(" ")
+      var habits = Habit.all.map(habit => run.keeper.habits.describe(habit))
+      if run.keeper.habits.layer == 15 { habits[1].add(" (unused)") }
       expect reading.text_in(words, point(pool_corner(lane).x, 660.0), pool_size, 120.0)
-        == "{run.keeper.name} {kilos} kg {habits}"
+        == "{run.keeper.name} {kilos} kg {habits.join(" ")}"
     }
   }
+}
+
+test "a flooder's rest is marked unused, and a correction goes after that" {
+  page = page_of(1)
+  tried = Experiment {
+    idea: :shorter_rest,
+    habits: Habits { ..rivals[0].habits, layer: 1, rest: 30 },
+  }
+
+  film = shoot(Page { ..page, experiments: [tried, none, none, none] })
+  row = cards.habit_line(0, :rest).moved(0.0, -10.0)
+  expect reading.text_in(reading.words(still(film, reel.frames - 1)), row, 260.0, 15.0)
+    == "90 min rests (unused) 30 min rests"
 }
 
 test "each card's total takes in tonight's harvest just when every scale has settled" {
