@@ -53,17 +53,32 @@ fn Hand.fitting(self, text: Str, room: F64) -> Hand {
 
 fn Hand.wrap(self, text: Str, width: F64) -> List<Text> {
   var lines = List<Text>(), used = 0.0
-  for word in text.words() {
-    used += @width(" {word}")
+  for phrase in phrases(text) {
+    used += @width(" {phrase}")
     if not lines.is_empty() and used <= width {
-      lines[lines.size - 1].add(" {word}")
+      lines[lines.size - 1].add(" {phrase}")
     } else {
-      lines.push(word)
-      used = @width(word)
+      lines.push(phrase)
+      used = @width(phrase)
     }
   }
 
   lines
+}
+
+// The runs of words that a line mustn't break inside.
+fn phrases(text: Str) -> List<Text> {
+  joined_where(text, (last, word) => is_one_reading(last, word))
+}
+
+const units: List<Text> = ["kg", "L", "MJ", "m", "mm", "min"]
+const stops = ascii_set(".,!")
+
+// Whether two words are like "155 kg" or "Air +3.7°C".
+fn is_one_reading(first: Str, second: Str) -> Bool {
+  bare = second.trim_chars(stops)
+  (first.to_int() is not none and units.any(unit => unit == bare))
+    or (first == "Air" and bare.ends_with("°C"))
 }
 
 fn Hand.words(self, text: Str, at: Point) -> List<Html> {
@@ -82,9 +97,14 @@ fn Hand.words(self, text: Str, at: Point) -> List<Html> {
 
 // The words, except that those we can't write stay together, since they may read right to left.
 fn pieces(text: Str) -> List<Text> {
+  joined_where(text, (last, word) => not can_write(last) and not can_write(word))
+}
+
+// The words, with each added to the run before it if they belong together.
+fn joined_where(text: Str, belong_together: fn(Str, Str) -> Bool) -> List<Text> {
   var found = List<Text>()
   for word in text.words() {
-    if found.last() is some(last) and not can_write(last) and not can_write(word) {
+    if found.last() is some(last) and belong_together(last, word) {
       found[found.size - 1].add(" {word}")
     } else {
       found.push(word)

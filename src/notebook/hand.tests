@@ -21,6 +21,14 @@ test "wrapping keeps every word, and stays in the box" {
   expect Hand {}.paragraph(note, point(0.0, 0.0), 150.0, 20.0).size == 12
 }
 
+test "at any width, no line breaks inside a figure with its unit, or a reading of the air" {
+  kept = ["155 kg.", "49 MJ.", "938 L", "4 m", "15 mm", "240 min", "Air +3.7°C.", "Air -0.4°C."]
+  lines = Hand {}.wrap(kept.join(" and then "), F64(each(0..60)) * 5.0)
+  expect kept.all(piece => lines.any(line => line.contains(piece)))
+}
+
+expect Hand {}.wrap("Won by 29 kg. Air raid", 0.0) == ["Won", "by", "29 kg.", "Air", "raid"]
+
 test "a name in another script is typed in one piece, and markup in it is only text" {
   expect pieces("Taking بی بی's wall") == ["Taking", "بی بی's", "wall"]
   expect not Hand {}.write("<script>", point(0.0, 0.0)).text().contains("<script")
