@@ -82,7 +82,7 @@ test "the margin of each saved dawn has the notes that were printed for it" with
       })
 
       page = reading.words(read_file("out/dawn-{night + 1}.svg") else panic("no page"))
-      expect reading.text_in(page, point(1120.0, 400.0), 320.0, 500.0) == notes.join(" ")
+      expect reading.text_in(page, point(1120.0, 380.0), 320.0, 520.0) == notes.join(" ")
     }
   })
 }

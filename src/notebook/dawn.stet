@@ -15,6 +15,9 @@ const circling = settled + 2
 const circling_frames = 7
 const writing = circling + circling_frames
 const frames_per_note = 14
+const first_note_y = 402.0
+const note_pitch = 126.0
+const note_height = 96.0  // The rest of the pitch is for descenders, clear paper and the next name.
 const kilos_per_block = 50
 const blocks_per_row = 6
 
@@ -88,7 +91,7 @@ fn draw_reaction(edit film: Reel, page: Page, lane: Int) {
 fn draw_note(edit film: Reel, page: Page, lane: Int) {
   start = writing + lane * frames_per_note
   finish = start + frames_per_note
-  corner = point(margin_left + 20.0, 418.0 + 120.0 * F64(lane))
+  corner = point(margin_left + 20.0, first_note_y + note_pitch * F64(lane))
   hand = hand_of(lane, 13.5)
   name = page.night.runs[lane].keeper.name
   underline = pen.dash(corner.moved(0.0, 5.0), min(hand.width(name), 270.0), -1.0)
@@ -96,7 +99,7 @@ fn draw_note(edit film: Reel, page: Page, lane: Int) {
   film.show(pen.stroke(underline, hand.ink, 1.0), start)
 
   note = page.note(lane)
-  words = hand.paragraph(note, corner.moved(8.0, 2.0), 272.0, 99.0)
+  words = hand.paragraph(note, corner.moved(8.0, 2.0), 272.0, note_height)
   for at, word in words {
     film.show(word, start + 1 + at * (frames_per_note - 1) / words.size)
   }

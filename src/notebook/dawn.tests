@@ -50,7 +50,7 @@ test "under each name is that keeper's own note, in their own ink" {
       whole.push(signed)
     }
 
-    expect reading.text_in(margin, point(margin_left, 400.0), 320.0, 500.0) == whole.join(" ")
+    expect reading.text_in(margin, point(margin_left, 380.0), 320.0, 520.0) == whole.join(" ")
   })
 }
 

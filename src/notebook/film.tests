@@ -1,8 +1,10 @@
 // These tests read whole frames, as they're saved.
+import /src/blame
 import /src/experiment { Experiment }
 import /src/habits { Habit, Habits }
-import /src/keeper { rivals }
+import /src/keeper { Keeper, lineup_with, rivals }
 import /src/season { Season }
+import /src/verdict { Theft, Verdict }
 import ./layout { cell_corner, pool_corner, pool_size }
 import ./reading
 
@@ -28,6 +30,40 @@ test "an entry of the log appears just when the page's clock reaches its time" {
       said = entry.words(page.night)
       expect said.starts_with("{time} ")
       expect said.ends_with(" Air {air}.") == entry.milestone.mentions_air
+    }
+  }
+}
+
+// The log and the four notes lie one below another, with clear paper between and around them.
+fn check_margin(page: Page) {
+  var film = Reel.new()
+  draw_diary(edit film, page.night)
+  dawn.draw(edit film, page)
+  art = film.still(reel.frames - 1).xml()
+  var above = 0.0
+  for ink in [pen.Ink.pencil, :rust, :plum, :moss, :teal] {
+    written = reading.written_points(art, ink).filter(each => each.x > margin_left - 20.0)
+    expect written.all(each => margin_left + 8.0 < each.x < page_width - 8.0)
+    expect written.all(each => above + 8.0 < each.y < page_height - 8.0)
+    above = written.map(each => each.y).max() else panic("nothing is written")
+  }
+}
+
+test "a season's notes touch neither each other, the log nor the page's edge" {
+  var season = Season.new(1, rivals)
+  for _ in 0..8 { check_margin(season.play_night()) }
+}
+
+test "nor do notes that all have a grudge, an excuse and an experiment, whatever the name" {
+  name = each("Jo", "Golnar", "Peggy Guggenheim the Younger", "gy ".repeat(60), "W".repeat(90))
+  var season = Season.new(1, lineup_with(Keeper { name, habits: rivals[1].habits }))
+  page = season.play_night()
+  for habit in Habit.all {
+    for excuse in [blame.Excuse.ground_gave(149), :never_froze(1457), :straw_drank(9)] {
+      theft = Theft { victim: 3, habit, kilos_short: 1088, excuse, grudge: :rest }
+      tried: Experiment? = Experiment { idea: :shorter_rest, habits: rivals[1].habits }
+      verdicts = List.filled(4, Verdict.lost(theft))
+      check_margin(Page { ..page, verdicts, experiments: List.filled(4, tried) })
     }
   }
 }

@@ -24,6 +24,23 @@ pub fn words(svg: Str) -> List<Word> {
   found
 }
 
+// Every point of the handwriting in this ink, where it lies on the page. No curve strays beyond
+// them.
+pub fn written_points(svg: Str, ink: Ink) -> List<Point> {
+  var found = List<Point>()
+  for tag in svg.split('<') {
+    if attribute(tag, "stroke") != ink.color { continue }
+    [wide, _, lean, tall, x, y] = numbers(attribute(tag, "transform")) else continue
+    for stroke in attribute(tag, "d").split('M').list()[1..] {
+      for each in pen_points(stroke) {
+        found.push(point(x + wide * each.x + lean * each.y, y + tall * each.y))
+      }
+    }
+  }
+
+  found
+}
+
 // The words that start inside a box.
 pub fn text_in(page: [Word], corner: Point, width: F64, height: F64) -> Text {
   page.filter(word => is_inside(word.at, corner, width, height)).map(word => word.text).join(" ")
