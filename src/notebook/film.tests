@@ -210,3 +210,23 @@ test "no sun is drawn on a pool before the log's first sun" {
   glare = reading.patches(still(shoot(page), first.step - 1), :sun)
   expect not glare.any(patch => patch.width == pool_size)
 }
+
+test "in the sun, a wet cell is blue and only a dry one is the color of sand" {
+  page = page_of(each(1, 2, 4))
+  film = shoot(page)
+  var wet_cells = 0
+  for frame in [130, 138, weighing, reel.frames - 1] {
+    step = min(frame, weighing)
+    for lane, run in page.night.runs {
+      middles = List.filled_by(100, at => cell_corner(lane, at % 10, at / 10).moved(10.0, 10.0))
+      for at, color in reading.colors_at(still(film, frame), middles) {
+        cell = run.history[step].cells[at]
+        if cell.from_sun == run.history[step - 1].cells[at].from_sun { continue }
+        expect (color[2] > color[0] + 30.0) == (cell.water > 0)
+        if cell.water > 0 { wet_cells += 1 }
+      }
+    }
+  }
+
+  expect wet_cells > 0
+}

@@ -23,6 +23,7 @@ pub table Ink | color: Str {
   grid        | "#6fae9c"
   blue        | "#143fa8"
   water       | "#3aa9c4"
+  sheen       | "#e6fbff"
   night       | "#1c3496"
   red         | "#cf2f2a"
   sun         | "#f5ae1f"

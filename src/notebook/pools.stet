@@ -19,8 +19,9 @@ pub fn draw(edit film: Reel, night: Night) {
     var rng = random.stream(night.weather.dust, lane)
     film.show(wall(edit rng, lane, run.keeper.habits.wall))
     if run.keeper.habits.bed == :straw { film.show(straw(edit rng, lane)) }
-    draw_water(edit film, lane, run)
     draw_sunlight(edit film, lane, run.keeper.habits.wall, night.weather)
+    draw_sheen(edit film, lane, run)
+    draw_water(edit film, lane, run)
     draw_ice(edit film, edit rng, lane, run)
     film.show(
       pen.stroke(pen.freehand_box(edit rng, pool_corner(lane), pool_size, pool_size), :pencil, 1.6)
@@ -99,6 +100,21 @@ fn draw_water(edit film: Reel, lane: Int, run: Run) {
 
     film.show_marks(wet, path => pen.wash(path, :water, 0.09))
   }
+}
+
+// Blue over the sun's yellow would look like sand, so sunlit water gets a bright ground of its own.
+// The yellow still shows around each cell.
+fn draw_sheen(edit film: Reel, lane: Int, run: Run) {
+  var shining = Marks.new()
+  for at in 0..cell_count {
+    corner = cell_corner(lane, at % columns, at / columns).moved(1.0, 1.0)
+    shining.add(pen.box(corner, square - 2.0, square - 2.0), weighing, frame => {
+      cell = run.history[frame].cells[at]
+      frame > 0 and cell.water > 0 and cell.from_sun > run.history[frame - 1].cells[at].from_sun
+    })
+  }
+
+  film.show_marks(shining, path => pen.wash(path, :sheen))
 }
 
 // A frame shows the sunlight of the step that has just ended, as the pool's books and the log do.

@@ -1,4 +1,5 @@
 // Reads a drawing back from its ink, as a viewer would. Labels are ignored, since nobody sees them.
+import codec
 import ./alphabet
 import ./pen { Ink, Point, point }
 
@@ -59,11 +60,30 @@ pub fn lines(svg: Str, ink: Ink) -> List<List<Point>> {
 // A box that's filled from its bottom up has a negative height.
 pub data Patch { corner: Point, width: F64, height: F64 }
 
-pub fn patches(svg: Str, ink: Ink) -> List<Patch> {
-  shapes(svg, "fill", ink).filter_map(shape => {
-    [x, y, width, height, _] = numbers(shape) else return none
-    Patch { corner: point(x, y), width, height }
-  })
+pub fn patches(svg: Str, ink: Ink) -> List<Patch> { shapes(svg, "fill", ink).filter_map(patch_of) }
+
+fn patch_of(shape: Str) -> Patch? {
+  [x, y, width, height, _] = numbers(shape) else return none
+  Patch { corner: point(x, y), width, height }
+}
+
+// The red, green and blue at each spot, from 0 to 255, once every patch has been laid over it.
+pub fn colors_at(svg: Str, spots: [Point]) -> List<[F64; 3]> {
+  var colors = List.filled(spots.size, [0.0; 3])
+  for tag in svg.split('<') {
+    opacity = attribute(tag, "fill-opacity").to_float() else continue
+    paint = codec.from_hex(attribute(tag, "fill").trim_prefix("#")) else panic("not a color")
+    for patch in attribute(tag, "d").split('M').filter_map(patch_of) {
+      for at, spot in spots {
+        if not is_inside(spot, patch.corner, patch.width, patch.height) { continue }
+        for part in 0..3 {
+          colors[at][part] += (F64(paint[part]) - colors[at][part]) * opacity
+        }
+      }
+    }
+  }
+
+  colors
 }
 
 fn shapes(svg: Str, paint: Str, ink: Ink) -> List<Text> {
