@@ -93,6 +93,8 @@ fn run(options: Options) {
     }
 
     Console.print(standings.text(season.tallies))
+    closing_page = film.shoot_closing_page(season.tallies)
+    stills.save_closing_page(folder, closing_page)
     add(reel.projector(options.nights, poster))
     add(film.closing)
   })

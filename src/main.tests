@@ -72,6 +72,19 @@ test "the film and a page for each dawn are saved" with scenarios {
   })
 }
 
+test "the closing page has the printed result, and is saved over any season.svg" with scenarios {
+  with_tool(() => {
+    write_file("out/season.svg", "mine")
+    printed = run_command("out -n 2 --every 270").stdout
+    expect printed.contains(
+      "The season\n  (654 kg) Shirin: won 1 of 2\n   629 kg  Bahram: won 0 of 2\n"
+    )
+    page = reading.words(read_file("out/season.svg") else panic("no page"))
+    expect reading.text_in(page, point(1120.0, 80.0), 320.0, 400.0)
+      == "Champion Shirin 654 kg won 1 of 2 Bahram 629 kg won 0 of 2"
+  })
+}
+
 test "the margin of each saved dawn has the notes that were printed for it" with scenarios {
   with_tool(() => {
     printed = run_command("out -n 2 --every 270 --seed 7 --keeper Ada --wall 0").stdout.lines()

@@ -8,6 +8,16 @@ pub data Tally { name: Text, harvests: List<Harvest> = [] }
 
 pub fn Tally.total(self) -> Int { @harvests.sum(harvest => harvest.kilos) }
 
+// The total before the first night, and after each.
+pub fn Tally.running_totals(self) -> List<Int> {
+  claim result.size == @harvests.size + 1
+  claim every nights, total in result { total == @harvests[..nights].sum(harvest => harvest.kilos) }
+
+  var totals: List<Int> = [0]
+  for at, harvest in @harvests { totals.push(totals[at] + harvest.kilos) }
+  totals
+}
+
 pub fn Tally.wins(self) -> Int { @harvests.count(harvest => harvest.has_won) }
 
 pub fn Tally.wins_in_words(self) -> Text { "won {@wins()} of {@harvests.size}" }

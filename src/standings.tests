@@ -1,5 +1,5 @@
 // Each row is a night's harvests, from left to right.
-pub fn tallies_of(nights: [[Size; 4]]) -> List<Tally> {
+fn tallies_of(nights: [[Size; 4]]) -> List<Tally> {
   List.filled_by(4, lane => Tally {
     name: ["Bahram", "Shirin", "Kaveh", "Golnar"][lane],
     harvests: nights.map(night => Harvest {

@@ -17,6 +17,10 @@ pub fn save(folder: Path, night: Int, shots: Reel, stride: Stride) {
   io.save("{folder}/dawn-{night}.svg", film.still(shots, reel.frames - 1), durable: false)
 }
 
+pub fn save_closing_page(folder: Path, shots: Reel) {
+  io.save("{folder}/season.svg", film.still(shots, 0), durable: false)
+}
+
 // An earlier run's stills would otherwise pass for part of this season.
 pub fn make_room(folder: Path) {
   frames: Path = "{folder}/frames"

@@ -4,10 +4,12 @@ import /src/clock
 import /src/diary
 import /src/night { Night }
 import /src/season { Page }
+import /src/standings { Tally }
 import /src/weather { degrees }
 import ./cards
 import ./dawn
 import ./figures
+import ./finale
 import ./hand { Hand }
 import ./layout { margin_left, page_height, page_width, square, weighing }
 import ./pen { point }
@@ -31,6 +33,12 @@ pub fn shoot(page: Page) -> Reel {
 
   draw_diary(edit film, page.night)
   dawn.draw(edit film, page)
+  film
+}
+
+pub fn shoot_closing_page(tallies: [Tally]) -> Reel {
+  var film = Reel.new()
+  film.show(Html.join([title(), finale.draw(tallies)]), 0, reel.closing_frames)
   film
 }
 
@@ -67,12 +75,16 @@ fn graph_paper() -> Html {
   ])
 }
 
+fn title() -> Html {
+  Hand { size: 17.0, ink: :blue }.write("Ice Before Sunrise", point(1144.0, 56.0))
+}
+
 fn draw_heading(edit film: Reel, page: Page) {
   weather = page.night.weather
   film.show(
     Hand { size: 24.0 }.write("Night {page.number}: {weather.kind.title}", point(40.0, 56.0), 580.0)
   )
-  film.show(Hand { size: 17.0, ink: :blue }.write("Ice Before Sunrise", point(1144.0, 56.0)))
+  film.show(title())
   film.animate(0, reel.frames, frame => {
     Hand { size: 24.0 }.write(clock.time_after(min(frame, weighing)), point(990.0, 56.0))
   })

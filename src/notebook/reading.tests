@@ -67,6 +67,14 @@ fn patch_of(shape: Str) -> Patch? {
   Patch { corner: point(x, y), width, height }
 }
 
+// The middle of each disc that's filled with this ink.
+pub fn dots(svg: Str, ink: Ink) -> List<Point> {
+  shapes(svg, "fill", ink).filter(shape => shape.contains("a")).map(shape => {
+    [x, y, radius, ..] = numbers(shape) else panic("a disc has a place and a radius")
+    point(x + radius, y)
+  })
+}
+
 // The red, green and blue at each spot, from 0 to 255, once every patch has been laid over it.
 pub fn colors_at(svg: Str, spots: [Point]) -> List<[F64; 3]> {
   var colors = List.filled(spots.size, [0.0; 3])

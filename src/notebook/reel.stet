@@ -4,6 +4,7 @@ import markup
 
 // Frame N shows the pools after N steps. The frames beyond the night's steps are the weighing.
 pub const frames = 270
+pub const closing_frames = 150  // How long the closing page is held.
 const frame_ms = 100
 
 // It shows in frames `from..until`.
