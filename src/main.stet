@@ -95,6 +95,7 @@ fn run(options: Options) {
     Console.print(standings.text(season.tallies))
     closing_page = film.shoot_closing_page(season.tallies)
     stills.save_closing_page(folder, closing_page)
+    add(closing_page.playing(options.nights))
     add(reel.projector(options.nights, poster))
     add(film.closing)
   })

@@ -67,7 +67,7 @@ test "the film and a page for each dawn are saved" with scenarios {
     expect run_command("out -n 2").stdout.ends_with("Open out/film.svg in a browser to watch.\n")
     saved = read_file("out/film.svg") else panic("no film")
     expect saved.starts_with("<svg ") and saved.ends_with("</svg>\n")
-    expect saved.contains("begin='0s;film.end' dur='54000ms'")
+    expect saved.contains("begin='0s;film.end' dur='69000ms'")
     expect read_file("out/dawn-2.svg") is some(page) and page.contains("Night 2: cloudy")
   })
 }

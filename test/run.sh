@@ -31,6 +31,8 @@ for folder, nights in [("notebook", 4), ("odd", 1)]:
         cels.append((begin, begin + length, art))
 
     stills = [(f"{folder}/dawn-{night}.svg", night, 269) for night in range(1, nights + 1)]
+    stills += [(f"{folder}/season.svg", nights + 1, frame) for frame in [0, 149]]
+    assert projector.get("dur") == f"{max(end for _, end, _ in cels)}ms", "loop"
     for name in glob.glob(f"{folder}/frames/*.svg"):
         stills.append((name, *map(int, re.findall(r"\d+", name))))
 

@@ -51,9 +51,11 @@ pub fn Reel.playing(self, pages_before: Int) -> Text {
     .join("")
 }
 
-// Starts the film, and starts it again when it ends. A viewer that can't play it shows the poster.
-pub fn projector(pages: Int, poster: Html) -> Text {
-  "<g><set id='film' attributeName='display' to='none' begin='0s;film.end' dur='{pages * frames * frame_ms}ms'/>{poster.xml()}</g>\n"
+// Starts the film, and starts it again after these nights and the closing page. A viewer that can't
+// play it shows the poster.
+pub fn projector(nights: Int, poster: Html) -> Text {
+  duration = (nights * frames + closing_frames) * frame_ms
+  "<g><set id='film' attributeName='display' to='none' begin='0s;film.end' dur='{duration}ms'/>{poster.xml()}</g>\n"
 }
 
 // Many small marks in one ink, which come and go. Those with the same span share a cel.
