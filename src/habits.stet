@@ -39,7 +39,14 @@ pub fn Habits.differs(self, other: Habits, habit: Habit) -> Bool {
 // A flood is over in one round, so it leaves the rest unused.
 pub fn Habits.is_flood(self) -> Bool { @layer == ration_mm }
 
+// All four habits match, or both flood and only their rests differ.
+pub spec fn are_alike(a: Habits, b: Habits) -> Bool {
+  a == b or (a.layer == 15 and b.layer == 15 and a.wall == b.wall and a.bed == b.bed)
+}
+
 pub fn Habits.works_like(self, other: Habits) -> Bool {
+  claim result == are_alike(self, other)
+
   @layer == other.layer
     and @wall == other.wall
     and @bed == other.bed

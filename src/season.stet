@@ -1,6 +1,6 @@
 // The contest from night to night.
 import ./experiment { Contender, Experiment, Idea }
-import ./habits { Habit, count_differences }
+import ./habits { Habit, are_alike, count_differences }
 import ./keeper { Keeper }
 import ./night { Night }
 import ./standings { Harvest, Tally, printed_weight }
@@ -24,6 +24,15 @@ pub type Season {
   last_verdicts: List<Verdict> = [],
   last_ideas: List<Idea?>,  // The idea that each keeper last used, however long ago.
 }
+  claim @keepers.size == @tallies.size == @last_ideas.size
+
+  // From the second night on, no two keepers work alike.
+  claim if @nights_played > 0 {
+    every a, first in @keepers {
+      every b, second in @keepers { a == b or not are_alike(first.habits, second.habits) }
+    }
+  }
+
   // A thief still has what they stole at the last dawn, and so does their victim.
   claim every at, given in @last_verdicts {
     if given is :lost(theft) { share(@keepers, at, theft.victim, theft.habit) }
@@ -38,7 +47,6 @@ spec fn share(keepers: [Keeper], a: Int, b: Int, habit: Habit) -> Bool {
 pub fn Season.new(seed: Int, take keepers: List<Keeper>) -> Season {
   claim result.seed == seed and result.keepers == old keepers
   claim result.nights_played == 0 and result.last_verdicts.is_empty()
-  claim result.tallies.size == result.keepers.size
   claim every at, tally in result.tallies {
     tally.name == result.keepers[at].name and tally.harvests.is_empty()
   }
@@ -71,6 +79,9 @@ pub fn Season.play_night(edit self) -> Page {
       == (if is_beaten { 1 } else { 0 }) + (if result.experiments[at] is none { 0 } else { 1 })
   }
 
+  // The leftmost winner changes nothing.
+  claim if result.night.leftmost_winner() is some(at) { @keepers[at] == (old @keepers)[at] }
+
   // "Beaten with MY 4 m wall!" is said only by a keeper whose own wall is the same as the winner's.
   claim every at, given in result.verdicts {
     if given is :lost(theft) and theft.grudge is some(habit) {
@@ -81,7 +92,6 @@ pub fn Season.play_night(edit self) -> Page {
   claim result.totals_at_dusk == (old @tallies).map(tally => tally.total())
 
   // Each tally gains what its keeper's scales showed, and a win if that was circled.
-  claim @tallies.size == @keepers.size
   claim every at, tally in @tallies {
     earlier = (old @tallies)[at]
     tonight = Harvest { kilos: result.night.runs[at].kilos, has_won: result.night.has_won(at) }
