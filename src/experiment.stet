@@ -61,7 +61,11 @@ pub fn plan(keepers: [Contender]) -> List<Experiment?> {
       invariant is_settled(keepers, in_use, round, at)
 
       if keeper.has_won == (round == 0) and has_earlier_twin(keepers, in_use, at) {
-        chosen = choose(keeper, in_use) else panic("three rivals can't block every idea")
+        found = choose(keeper, in_use)
+
+        // No other proof needs this step. It shows that four keepers never reach the panic below.
+        prove keepers.size > 4 or found is not none
+        chosen = found else panic("three rivals can't block every idea")
         in_use[at] = chosen.habits
         experiments[at] = chosen
       }
@@ -119,7 +123,18 @@ fn choose(keeper: Contender, in_use: [Habits]) -> Experiment? {
     is_fair(made, keeper) and every habits in in_use { not are_alike(habits, made.habits) }
   }
 
+  // The keeper and their twin are two of four, and the other two can't block three ideas.
+  claim if in_use.size <= 4 and in_use.count(habits => are_alike(habits, keeper.habits)) >= 2 {
+    result is not none
+  }
+
   first_free(keeper, in_use, 1) else first_free(keeper, in_use, 2)
+}
+
+spec fn is_blocked(idea: Idea, times: Int, keeper: Contender, in_use: [Habits]) -> Bool {
+  if not (1 <= times <= 2) or keeper.stolen == idea.habit { return true }
+  habits = idea.tried_on(keeper.habits, times) else return true
+  any other in in_use { are_alike(other, habits) }
 }
 
 // Goes round the ideas once, with each step taken this many times.
@@ -128,6 +143,10 @@ fn first_free(keeper: Contender, in_use: [Habits], times: Int) -> Experiment? {
 
   claim if result is some(made) {
     is_fair(made, keeper) and every habits in in_use { not are_alike(habits, made.habits) }
+  }
+
+  claim if result is none {
+    every idea: Idea { is_blocked(idea, times, keeper, in_use) }
   }
 
   start = if keeper.last_idea is some(last) { Int(last) + 1 } else { 0 }
