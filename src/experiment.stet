@@ -54,10 +54,8 @@ pub fn plan(keepers: [Contender]) -> List<Experiment?> {
   var experiments: List<Experiment?> = List.filled(keepers.size, none)
   for round in 0..2 {  // The winners have the first round.
     invariant is_in_step(keepers, experiments, in_use)
-    invariant is_settled(keepers, in_use, round, 0)
 
     for at, keeper in keepers {
-      invariant is_in_step(keepers, experiments, in_use)
       invariant is_settled(keepers, in_use, round, at)
 
       if keeper.has_won == (round == 0) and has_earlier_twin(keepers, in_use, at) {
