@@ -3,7 +3,8 @@
 ## Open questions about the spec
 - **May an experiment make a stolen rest idle?** A keeper at 14 mm can steal a rest and then try a
   15 mm flood, which has no use for it. That's allowed, since the rest is left alone and is theirs
-  the next night, marked unused. They could instead pass over that idea.
+  the next night, marked unused. They could instead pass over that idea. It's rare. See night 6 of
+  `-n 7 --seed 110 --keeper Kaveh --layer 15 --rest 870 --wall 1 --bed straw`.
 - **When is "dawn"?** A wall can only hold off the sun if the sun gets a turn. So the sun rises at
   06:00 and the harvests are weighed at 08:30.
 - **Does the user's keeper get a fifth pool?** The spec has four pools, so no: they take a rival's.
@@ -19,7 +20,7 @@
 5. The heaviest harvest is the one that's circled. Each loser copies exactly one of the winner's
    habits, and the leftmost winner changes nothing.
 6. Every note in the margin reports something that really happened. Each theft and experiment in it
-   is in use the next night, and no other habit changes.
+   is among the keeper's habits the next night, and no other habit changes.
 7. From night 2 on, no two keepers start a night working alike. They work alike if all four habits
    match, or if both flood and only their rests differ.
 8. Each total is exactly the sum of the kilos that the keeper's scales showed. The champions are just

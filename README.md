@@ -3,14 +3,19 @@
 Four rival keepers freeze desert pools under the night sky, in a lab notebook that plays as a film.
 Heat rises as pencil ticks and blue needles creep across the graph paper. At dawn the ice is
 weighed, the winner is circled, and each loser steals one habit, with a curt note in the margin.
+Anyone who's left working like a rival experiments, and the heaviest total makes the champion.
 
     stet build
     tmp/main
 
-That prints four nights' results, and saves these in `notebook/`, or in a folder that you name:
+That prints four nights' results and the season's, and saves these in `notebook/`, or in a folder
+that you name:
 
-- `film.svg` plays by itself in a browser, at 27 seconds and about 3 MB a night.
+- `film.svg` plays by itself in a browser, at 27 seconds and about 3 MB a night. It holds the closing
+  page for 15 seconds, and then loops.
 - `dawn-1.svg` and so on are the finished pages.
+- `season.svg` is the closing page: the running totals, how far each was behind the leader, who won
+  each night, and the champions.
 - `frames/` has every 15th frame as a still. `--every 1` saves them all, for 10 frames a second.
 
 A run saves over any files with those names, and clears away an earlier run's other stills.
@@ -26,8 +31,8 @@ A run saves over any files with those names, and clears away an earlier run's ot
 | `--wall` | 0 to 6 m | It holds off the morning sun and the wind, and hides the cold sky. |
 | `--bed` | clay or straw | Straw keeps out the ground's warmth, and drinks. |
 
-Your keeper takes the last pool, and steals and is robbed like anyone else. The first night is
-clear, the second is cloudy, and the seed deals the rest.
+Your keeper takes the last pool, and steals, is robbed and experiments like anyone else. The first
+night is clear, the second is cloudy, and the seed deals the rest.
 
 ## How sure is it?
 
@@ -41,7 +46,14 @@ clear, the second is cloudy, and the seed deals the rest.
 - All the pools of a night are run from the same weather and ration, and the same habits make the
   same harvest in any pool.
 - The winners are just those with the heaviest harvest. Each loser starts the next night with one of
-  the leftmost winner's habits in place of a different one, and nothing else about anyone changes.
+  the leftmost winner's habits in place of a different one. An experiment changes the one habit that
+  it names, which is never the one just stolen. No other habit changes, and the leftmost winner
+  changes nothing.
+- From night 2 on, no two keepers start a night working alike. With four keepers, there's always an
+  idea left for one who has to experiment.
+- Each total is the sum of that keeper's harvests, and so is each running total up to its night. The
+  champions are just those with the heaviest total above zero. The result has every keeper, heaviest
+  first, with ties from left to right.
 - The facts behind the margin's notes agree with the night's record: who won and by how much, each
   excuse and each grudge. The morning's melt is counted from the most ice there was from sunrise on.
 - An excuse's words quote its figure, and no other number.
@@ -53,13 +65,19 @@ The proofs stop at those facts and figures. They say nothing of what's printed o
 
 **Only tested:**
 
+- Who experiments, and which idea they pick, against a plain model and seven whole seasons.
+- The count of nights won.
 - The rest of the wording, each line in the terminal, and that the options reach the season.
 - The words on the page. Tests read the handwriting back from its ink, and check the heading, the
-  cards and their corrections, the scales, whose note is under each name, and that an entry of the log
-  appears when the clock reaches its time. They can't tell whether a letter is well shaped.
+  cards with their corrections and totals, the scales, whose note is under each name, and that an
+  entry of the log appears when the clock reaches its time. They can't tell whether a letter is well
+  shaped.
+- That the longest notes keep clear of each other, the log and the edge, and that a figure stays with
+  its unit. Words in the viewer's fonts aren't measured.
+- The closing page's lines, dots, figures and circles, for 1 to 100 nights.
 - The pictures: the circle, needles, water, ticks, sunlight, walls, straw, jars and charts agree with
-  the record in sample frames, and the film shows what the stills do. Of the sky and the keepers'
-  poses, only a little is checked.
+  the record in sample frames, and the film shows what the stills do. Sunlit water is blue. Of the
+  sky and the keepers' poses, only a little is checked.
 - That ice does start at the specks and creep.
 - That an earlier run's stills do get removed, that your own pictures with such names don't, and that
   two runs in one folder take turns.
@@ -74,5 +92,6 @@ It isn't proved that a run never stops on a failed check.
 ## The code
 
 In `src/`, a `cell` keeps the books, `physics` says what flows, and a `pool` lives through a `night`.
-Then `blame`, `verdict` and `diary` write the margin, and `season` carries out the thefts.
+Then `blame`, `verdict` and `diary` write the margin, `experiment` keeps the keepers apart, `season`
+carries out their changes, and `standings` adds up the result.
 `notebook/` only draws, and its `reading.tests` reads a drawing back for the tests.
