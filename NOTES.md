@@ -1,10 +1,11 @@
 # Notes
 
 ## Open questions about the spec
-- **May an experiment make a stolen rest idle?** A keeper at 14 mm can steal a rest and then try a
-  15 mm flood, which has no use for it. That's allowed, since the rest is left alone and is theirs
-  the next night, marked unused. They could instead pass over that idea. It's rare. See night 6 of
-  `-n 7 --seed 110 --keeper Kaveh --layer 15 --rest 870 --wall 1 --bed straw`.
+- **May a loser steal nothing, to keep a habit?** If the kept habit is all that differs from the
+  winner's, there's no other to steal. Rule 5 and the spec have every loser copy one, so they give
+  up the kept habit, with an ordinary note. From then on they keep the one that replaced it.
+- **May two keepers work alike, to keep a habit?** Rivals can block every idea that spares both the
+  kept habit and the one just stolen. Rule 7 says no, so the experiment then changes the kept habit.
 - **When is "dawn"?** A wall can only hold off the sun if the sun gets a turn. So the sun rises at
   06:00 and the harvests are weighed at 08:30.
 - **Does the user's keeper get a fifth pool?** The spec has four pools, so no: they take a rival's.
@@ -17,10 +18,12 @@
 2. No heat appears or vanishes: what a pool holds is what came in, less what went out.
 3. Ice grows only in a cell that has lost enough heat to pay for every gram of it.
 4. Everyone gets the same weather and the same ration, so the same habits make the same harvest.
+   Keeping a habit gives no edge on the night.
 5. The heaviest harvest is the one that's circled. Each loser copies exactly one of the winner's
    habits, and the leftmost winner changes nothing.
 6. Every note in the margin reports something that really happened. Each theft and experiment in it
-   is among the keeper's habits the next night, and no other habit changes.
+   is among the keeper's habits the next night, and no other habit changes. It says "Keeping my" only
+   of a habit that the keeper still has the next night.
 7. From night 2 on, no two keepers start a night working alike. They work alike if all four habits
    match, or if both flood and only their rests differ.
 8. Each total is exactly the sum of the kilos that the keeper's scales showed. The champions are just
@@ -47,9 +50,17 @@
   taller, layer 1 mm thicker, rest 60 minutes longer. A keeper goes round them, starting after the one
   that they last used. They take the first that's in range, spares the habit just stolen, and leaves
   them working like nobody else. If none does, they go round again with doubled steps.
+- A stolen rest may lie unused under a flood.
+- A keeper with `--keep` passes over that habit to steal the one that they blame next most, and passes
+  over ideas that would change it, at single and then doubled steps. Only if that leaves no idea do
+  they go round again without sparing it.
+- "Keeping my 6 m wall." comes after any grudge and before the excuse, and only where a theft was
+  passed over. It's left out if that dawn's experiment changes the habit after all.
+- A card underlines the kept habit in the keeper's ink, all night.
 - A card shows a theft in the victim's ink and an experiment in the keeper's own. It marks the rest as
   unused if the keeper floods that night. Its total takes in the harvest once the scales have settled.
 - The season's result goes heaviest first, with ties from left to right. "Won" counts dead heats.
+- The closing page's four lines are equally thick. Where they coincide, they take turns on top.
 - The film holds its closing page for 15 seconds, and then loops.
 - A line never breaks between a figure and its unit, or inside "Air +3.7°C".
 - Water looks wet in the sun too. Only a dry bed turns the color of sand.
