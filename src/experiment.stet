@@ -16,7 +16,7 @@ pub table Idea  | habit: Habit | step: Int {
 pub data Experiment { idea: Idea, habits: Habits }
 
 // A keeper at dawn, once the thefts are done.
-pub data Contender { habits: Habits, has_won: Bool, stolen: Habit?, last_idea: Idea? }
+pub data Contender { habits: Habits, has_won: Bool, stolen: Habit?, kept: Habit?, last_idea: Idea? }
 
 // It changes the habit that it names and no other, and that isn't the one just stolen.
 spec fn is_fair(made: Experiment, keeper: Contender) -> Bool {
@@ -126,11 +126,19 @@ fn choose(keeper: Contender, in_use: [Habits]) -> Experiment? {
     result is not none
   }
 
-  first_free(keeper, in_use, 1) else first_free(keeper, in_use, 2)
+  // No two keepers may work alike, so as a last resort the kept habit has to go.
+  yielding = Contender { ..keeper, kept: none }
+  first_free(keeper, in_use, 1)
+    else first_free(keeper, in_use, 2)
+    else first_free(yielding, in_use, 1)
+    else first_free(yielding, in_use, 2)
 }
 
 spec fn is_blocked(idea: Idea, times: Int, keeper: Contender, in_use: [Habits]) -> Bool {
-  if not (1 <= times <= 2) or keeper.stolen == idea.habit { return true }
+  if not (1 <= times <= 2) or keeper.stolen == idea.habit or keeper.kept == idea.habit {
+    return true
+  }
+
   habits = idea.tried_on(keeper.habits, times) else return true
   any other in in_use { are_alike(other, habits) }
 }
@@ -151,7 +159,8 @@ fn first_free(keeper: Contender, in_use: [Habits], times: Int) -> Experiment? {
   for turn in 0..Idea.all.size {
     idea = Idea.all[(start + turn) % Idea.all.size]
     habits = idea.tried_on(keeper.habits, times) else continue
-    if keeper.stolen != idea.habit and not in_use.any(other => other.works_like(habits)) {
+    is_spared = keeper.stolen == idea.habit or keeper.kept == idea.habit
+    if not is_spared and not in_use.any(other => other.works_like(habits)) {
       return Experiment { idea, habits }
     }
   }

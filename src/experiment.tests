@@ -1,7 +1,7 @@
 const steady = Habits { layer: 5, rest: 120, wall: 3, bed: :clay }
 
 fn contender(habits: Habits, has_won: Bool = false) -> Contender {
-  Contender { habits, has_won, stolen: none, last_idea: none }
+  Contender { habits, has_won, stolen: none, kept: none, last_idea: none }
 }
 
 fn tried(keepers: [Contender]) -> List<Text> { plan(keepers).map(each => each?.words() else "") }
@@ -34,6 +34,20 @@ test "a flooder who has run out of ideas doubles the steps, and never tries anot
     == ["", "5 m wall", "straw bed", "4 m wall"]
 }
 
+test "an idea is passed over if it would change the kept habit" {
+  expect tried([contender(steady), Contender { ..contender(steady), kept: :wall }])[1]
+    == "4 mm layers"
+}
+
+test "a doubled step comes before the kept habit, which goes only when no other idea is left" {
+  flood = Habits { layer: 15, rest: 120, wall: 6, bed: :clay }
+  thief = Contender { ..contender(flood), stolen: :layer, kept: :bed }
+  lower = contender(Habits { ..flood, wall: 5 })
+  lowest = contender(Habits { ..flood, wall: 4 })
+  expect tried([contender(flood, true), thief, lower]) == ["", "4 m wall", ""]
+  expect tried([contender(flood, true), thief, lower, lowest]) == ["", "straw bed", "", ""]
+}
+
 // A plain model, from the rules' own words. A keeper's way of working is [layer, rest, wall, bed].
 fn as_row(habits: Habits) -> List<Int> { [habits.layer, habits.rest, habits.wall, Int(habits.bed)] }
 
@@ -51,14 +65,20 @@ fn model(keepers: [Contender]) -> List<(List<Int>, Int)> {
   for turn, at in order {
     if not order[..turn].any(other => rows_work_alike(now[other].0, now[at].0)) { continue }
     last = keepers[at].last_idea.map(idea => Int(idea) + 1) else 0
-    for attempt in 0..14 {
+    for attempt in 0..28 {
       number = (last + attempt) % 7 + 1
       (column, step) = model_ideas[number - 1]
       var row = copy now[at].0
-      row[column] = if column == 3 { 1 - row[3] } else { row[column] + step * (1 + attempt / 7) }
+      row[column] = if column == 3 {
+        1 - row[3]
+      } else {
+        row[column] + step * (1 + attempt / 7 % 2)
+      }
+
       is_in_range = 1 <= row[0] <= 15 and 0 <= row[1] <= 870 and 0 <= row[2] <= 6
       is_free = lanes.all(other => other == at or not rows_work_alike(now[other].0, row))
-      if is_in_range and is_free and keepers[at].stolen != Habit.all[column] {
+      is_kept = attempt < 14 and keepers[at].kept == Habit.all[column]
+      if is_in_range and is_free and not is_kept and keepers[at].stolen != Habit.all[column] {
         now[at] = (row, number)
         break
       }
@@ -69,13 +89,21 @@ fn model(keepers: [Contender]) -> List<(List<Int>, Int)> {
 }
 
 // Habits from anywhere in their ranges seldom clash, so these keepers stay close to a shared base.
-data Nearby { nudge: Idea?, is_twin: Bool, has_won: Bool, stolen: Habit?, last_idea: Idea? }
+data Nearby {
+  nudge: Idea?,
+  is_twin: Bool,
+  has_won: Bool,
+  stolen: Habit?,
+  kept: Habit?,
+  last_idea: Idea?,
+}
 
 fn check_against_model(base: Habits, crowd: [Nearby]) {
   keepers = crowd.map(near => Contender {
     habits: if near.is_twin { base } else { near.nudge?.tried_on(base, 1) else base },
     has_won: near.has_won,
     stolen: near.stolen,
+    kept: near.kept,
     last_idea: near.last_idea,
   })
 

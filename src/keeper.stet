@@ -1,7 +1,8 @@
 import unicode
-import ./habits { Habits }
+import ./habits { Habit, Habits }
 
-pub data Keeper { name: Text, habits: Habits }
+// `kept` is a habit that they change only when the contest's rules leave them no other.
+pub data Keeper { name: Text, habits: Habits, kept: Habit? = none }
 
 // From left to right.
 pub const rivals: List<Keeper> = [

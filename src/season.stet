@@ -105,12 +105,13 @@ pub fn Season.play_night(edit self) -> Page {
     habits: verdicts[at].next_habits(night, at),
     has_won: night.has_won(at),
     stolen: if verdicts[at] is :lost(theft) { theft.habit } else { none },
+    kept: night.runs[at].keeper.kept,
     last_idea: @last_ideas[at],
   })
 
   experiments = experiment.plan(contenders)
   @keepers = List.filled_by(night.runs.size, at => Keeper {
-    name: night.runs[at].keeper.name,
+    ..night.runs[at].keeper,
     habits: experiments[at]?.habits else contenders[at].habits,
   })
 

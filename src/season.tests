@@ -159,3 +159,10 @@ test "over a long season, no two keepers start a later night working alike" {
     expect ways.all(way => ways.count(other => other == way) == 1)
   }
 }
+
+test "a twin who keeps their wall tries something else, and goes on keeping it" {
+  twin = Keeper { ..rivals[1], name: "Twin", kept: :wall }
+  var season = Season.new(1, [rivals[1], twin])
+  expect season.play_night().note(1) == "Dead heat at 602 kg. Hm. Experiment: straw bed."
+  expect season.keepers[1] == Keeper { ..twin, habits: Habits { ..twin.habits, bed: :straw } }
+}
