@@ -34,6 +34,19 @@ A run saves over any files with those names, and clears away an earlier run's ot
 Your keeper takes the last pool, and steals, is robbed and experiments like anyone else. The first
 night is clear, the second is cloudy, and the seed deals the rest.
 
+### Keep a habit
+
+    tmp/main --keeper Ada --wall 6 --keep wall
+
+`--keep` takes `layer`, `rest`, `wall` or `bed`, and needs a `--keeper`. Where your keeper would have
+stolen that habit, they write "Keeping my 6 m wall." and steal the one that they blame next most.
+Their experiments pass over it too. Rivals may still steal it from them.
+
+**The contest's rules come first, so a kept habit can still go.** Every loser has to copy something,
+so if it's all that differs from the winner's, your keeper takes the winner's. That's common in a
+long season, as the keepers grow alike. And no two keepers may work alike, so a flooder who has no
+other idea left experiments with it. Either way, they then keep the habit that replaced it.
+
 ## How sure is it?
 
 **Proved,** for every keeper and all weather, of any night that runs to its end:

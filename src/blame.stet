@@ -70,13 +70,18 @@ spec fn figure(excuse: Excuse) -> Int {
   }
 }
 
-// The habit to steal. It's none only if all their habits match.
-pub fn suspect(loser: Run, winner: Run) -> Habit? {
-  claim if result is some(habit) { loser.keeper.habits.differs(winner.keeper.habits, habit) }
-  claim (result is none) == (loser.keeper.habits == winner.keeper.habits)
+// The habit that's blamed most, leaving out `except`. It's none only if all their others match.
+pub fn suspect(loser: Run, winner: Run, except: Habit? = none) -> Habit? {
+  claim if result is some(habit) {
+    except != habit and loser.keeper.habits.differs(winner.keeper.habits, habit)
+  }
+
+  claim (result is none) == every habit: Habit {
+    except == habit or not loser.keeper.habits.differs(winner.keeper.habits, habit)
+  }
 
   Habit.all
-    .filter(habit => loser.keeper.habits.differs(winner.keeper.habits, habit))
+    .filter(habit => except != habit and loser.keeper.habits.differs(winner.keeper.habits, habit))
     .max_by(habit => joules_blamed(loser, winner, habit))
 }
 

@@ -16,6 +16,15 @@ test "the habit that cost most is blamed" {
   expect suspect(winner, winner) is none
 }
 
+test "with one habit left out, the next most costly is blamed, if any other differs" {
+  winner = run_of(steady)
+  loser = run_of(Habits { ..steady, rest: 600, wall: 0, layer: 1 })
+  expect suspect(loser, winner) == :wall
+  expect suspect(loser, winner, except: :bed) == :wall
+  expect suspect(loser, winner, except: :wall) == :layer
+  expect suspect(run_of(Habits { ..steady, wall: 0 }), winner, except: :wall) is none
+}
+
 test "an excuse quotes the books, and there's none without grounds" {
   idler = run_of(Habits { ..steady, rest: 870 })  // One round of 2 mm is 200 L.
   expect excuse(idler, :too_stingy) == :left_in_jar(1300)

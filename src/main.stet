@@ -1,7 +1,7 @@
 import cli
 import io
 import markup
-import ./habits { Bed, Habits, Layer, Rest, Wall }
+import ./habits { Bed, Habit, Habits, Layer, Rest, Wall }
 import ./keeper { Keeper, as_seen, lineup_with, name_from, rivals }
 import ./notebook/film
 import ./notebook/reel
@@ -31,9 +31,11 @@ data Options {
   rest: Rest?,              // how long your keeper rests between rounds, or else 60
   wall: Wall?,              // how tall your keeper's wall is, or else 3
   bed: Bed?,                // what lines your keeper's pool, or else clay
+  kept: Habit?,             // a habit that your keeper keeps, unless they have no other to change
 }
-  where keeper is not none or (layer is none and rest is none and wall is none and bed is none),
-    "--layer, --rest, --wall and --bed need a --keeper"
+  where keeper is not none
+      or (layer is none and rest is none and wall is none and bed is none and kept is none),
+    "--layer, --rest, --wall, --bed and --keep need a --keeper"
 
 Options is cli.Cli {
   folder as "FOLDER",
@@ -44,7 +46,8 @@ Options is cli.Cli {
   layer as "--layer MM",
   rest as "--rest MINUTES",
   wall as "--wall METRES",
-  bed as "--bed"
+  bed as "--bed",
+  kept as "--keep HABIT"
 }
 
 type Name = Text where is_name(it), "needs a name that can be printed"
@@ -62,7 +65,7 @@ fn Options.lineup(self) -> List<Keeper> {
     bed: @bed else :clay,
   }
 
-  lineup_with(Keeper { name: name_from(name), habits })
+  lineup_with(Keeper { name: name_from(name), habits, kept: @kept })
 }
 
 // Only one night's pools are in memory at a time, so a season can be as long as the disk allows.

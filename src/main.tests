@@ -60,6 +60,33 @@ test "a keeper that can't be is refused" with scenarios {
   })
 }
 
+test "--keep needs a keeper, and one of the four habits" with scenarios {
+  (arguments, reason) = each(
+    ("--keep wall", "--keep need a --keeper"),
+    ("--keeper Ada --keep roof", "--keep "),
+    ("--keeper Ada --keep=", "--keep "),
+  )
+  with_tool(() => {
+    ran = run_command(arguments)
+    expect ran.exit_code == 2 and ran.stdout == "" and ran.stderr.contains(reason)
+  })
+}
+
+test "--keep reaches just the user's keeper, though the habit's own option isn't given" {
+  kept = each(Habit.all)
+  options = Options {
+    folder: none,
+    keeper: "Kaveh",
+    layer: none,
+    rest: none,
+    wall: none,
+    bed: none,
+    kept,
+  }
+
+  expect options.lineup().map(keeper => keeper.kept) == [none, none, kept, none]
+}
+
 expect is_name("شیرین") and not is_name("two\nlines")
 
 test "the film and a page for each dawn are saved" with scenarios {
@@ -151,7 +178,15 @@ test "a rival's name that's pasted with a no-break space takes that rival's pool
 }
 
 fn lineup_for(name: Str) -> List<Keeper> {
-  Options { folder: none, keeper: name, layer: none, rest: none, wall: none, bed: none }.lineup()
+  Options {
+    folder: none,
+    keeper: name,
+    layer: none,
+    rest: none,
+    wall: none,
+    bed: none,
+    kept: none,
+  }.lineup()
 }
 
 // Spaces of several widths, and marks that have none.

@@ -146,9 +146,16 @@ spec fn is_carried_out(
     and if tried is some(made) { after.habits == made.habits }
 }
 
+// The habit that a note says "Keeping my" of. That isn't said if an experiment changes it after
+// all.
+fn keeping(given: Verdict, tried: Experiment?) -> Habit? {
+  :lost(theft) = given else return none
+  if theft.passed_over == tried?.idea.habit { none } else { theft.passed_over }
+}
+
 // A keeper's whole note in the margin.
 pub fn Page.note(self, at: Size) -> Text {
-  note = @verdicts[at].note(@night, at)
+  note = @verdicts[at].note(@night, at, keeping(@verdicts[at], @experiments[at]))
   if @experiments[at] is some(made) { "{note} Experiment: {made.words()}." } else { note }
 }
 

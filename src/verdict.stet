@@ -10,7 +10,8 @@ pub data Theft {
   habit: Habit,
   kilos_short: Int,
   excuse: Excuse?,
-  grudge: Habit?,  // What tonight's winner stole from this keeper at the last dawn.
+  grudge: Habit?,       // What tonight's winner stole from this keeper at the last dawn.
+  passed_over: Habit?,  // The kept habit, if they'd otherwise have stolen the winner's.
 }
 
 // Whether a verdict on keeper `at` says only what happened. `earlier` is the last dawn's verdicts.
@@ -61,7 +62,16 @@ pub fn judge(night: Night, at: Size, earlier: [Verdict]) -> Verdict {
     return if lead > 0 { :won(lead) } else { :tied }
   }
 
-  habit = blame.suspect(mine, theirs) else panic("the same habits make the same harvest")
+  blamed = blame.suspect(mine, theirs) else panic("the same habits make the same harvest")
+
+  // Every loser copies a habit, so the kept one has to go if it's all that differs.
+  instead = if mine.keeper.kept == blamed {
+    blame.suspect(mine, theirs, except: blamed)
+  } else {
+    none
+  }
+
+  habit = instead else blamed
   :lost(Theft {
     victim,
     habit,
@@ -72,6 +82,7 @@ pub fn judge(night: Night, at: Size, earlier: [Verdict]) -> Verdict {
     } else {
       none
     },
+    passed_over: if instead is none { none } else { blamed },
   })
 }
 
@@ -98,7 +109,7 @@ pub fn Verdict.next_habits(self, night: Night, at: Size) -> Habits {
 }
 
 // The note in the margin, up to any experiment. A winner's last words show temper, not facts.
-pub fn Verdict.note(self, night: Night, at: Size) -> Text {
+pub fn Verdict.note(self, night: Night, at: Size, keeping: Habit?) -> Text {
   match self {
     :won(lead) => "Won by {lead} kg. {gloats[(at + lead) % gloats.size]}"
     :tied => "Dead heat at {night.runs[at].kilos} kg. Hm."
@@ -108,6 +119,10 @@ pub fn Verdict.note(self, night: Night, at: Size) -> Text {
       var note = "{theft.kilos_short} kg short."
       if theft.grudge is some(habit) {
         note.add(" Beaten with MY {winner.habits.describe(habit)}!")
+      }
+
+      if keeping is some(habit) {
+        note.add(" Keeping my {night.runs[at].keeper.habits.describe(habit)}.")
       }
 
       if theft.excuse is some(excuse) { note.add(" {excuse.words()}") }

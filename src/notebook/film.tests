@@ -56,11 +56,12 @@ test "a season's notes touch neither each other, the log nor the page's edge" {
 
 test "nor do notes that all have a grudge, an excuse and an experiment, whatever the name" {
   name = each("Jo", "Golnar", "Peggy Guggenheim the Younger", "gy ".repeat(60), "W".repeat(90))
+  passed_over: Habit? = each(none, :layer)  // This adds "Keeping my 1 mm layers."
   var season = Season.new(1, lineup_with(Keeper { name, habits: rivals[1].habits }))
   page = season.play_night()
   for habit in Habit.all {
     for excuse in [blame.Excuse.ground_gave(149), :never_froze(1457), :straw_drank(9)] {
-      theft = Theft { victim: 3, habit, kilos_short: 1088, excuse, grudge: :rest }
+      theft = Theft { victim: 3, habit, kilos_short: 1088, excuse, grudge: :rest, passed_over }
       tried: Experiment? = Experiment { idea: :shorter_rest, habits: rivals[1].habits }
       verdicts = List.filled(4, Verdict.lost(theft))
       check_margin(Page { ..page, verdicts, experiments: List.filled(4, tried) })

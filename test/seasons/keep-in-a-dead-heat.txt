@@ -1,0 +1,18 @@
+-n 1 --keeper Ada --layer 1 --rest 0 --wall 4 --bed clay --keep wall --every 1000
+Night 1: clear and still
+   555 kg  Bahram: 15 mm flood, 90 min rests, 2 m wall, clay bed
+             47 kg short. 938 L just lying there, wet. Taking Shirin's 1 mm layers.
+  (602 kg) Shirin: 1 mm layers, nonstop rounds, 4 m wall, clay bed
+             Dead heat at 602 kg. Hm.
+   573 kg  Kaveh: 5 mm layers, 240 min rests, 6 m wall, clay bed
+             29 kg short. My wall hid 21% of the sky. Fine. Copying Shirin's 4 m wall.
+  (602 kg) Ada: 1 mm layers, nonstop rounds, 4 m wall, clay bed
+             Dead heat at 602 kg. Hm. Experiment: straw bed.
+
+The season
+  (602 kg) Shirin: won 1 of 1
+  (602 kg) Ada: won 1 of 1
+   573 kg  Kaveh: won 0 of 1
+   555 kg  Bahram: won 0 of 1
+
+Open notebook/film.svg in a browser to watch.
