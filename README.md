@@ -40,7 +40,7 @@ night is clear, the second is cloudy, and the seed deals the rest.
 
 `--keep` takes `layer`, `rest`, `wall` or `bed`, and needs a `--keeper`. Where your keeper would have
 stolen that habit, they write "Keeping my 6 m wall." and steal the one that they blame next most.
-Their experiments pass over it too. Rivals may still steal it from them.
+Their experiments pass over it too. Rivals may still steal it from them. Their card underlines it.
 
 **The contest's rules come first, so a kept habit can still go.** Every loser has to copy something,
 so if it's all that differs from the winner's, your keeper takes the winner's. That's common in a

@@ -5,7 +5,7 @@ import /src/habits { Habit, Habits }
 import /src/night { Run }
 import /src/pool { Pool, ration_grams }
 import ./hand { Hand }
-import ./layout { hand_of, pool_corner, pool_size, settled, weighing }
+import ./layout { hand_of, ink_of, pool_corner, pool_size, settled, weighing }
 import ./pen { Ink, Point, point }
 import ./reel { Reel }
 import ./ticks
@@ -50,6 +50,12 @@ pub fn draw(edit film: Reel, lane: Int, run: Run) {
   film.show(hand_of(lane, 18.0).write(run.keeper.name, point(left, name_y), 128.0))
   for habit in Habit.all {
     film.show(habit_hand.write(habit_words(run.keeper.habits, habit), habit_line(lane, habit)))
+  }
+
+  if run.keeper.kept is some(habit) {
+    width = habit_hand.width(habit_words(run.keeper.habits, habit))
+    underline = pen.dash(habit_line(lane, habit).moved(0.0, 5.0), width, -1.0)
+    film.show(pen.stroke(underline, ink_of(lane), 1.6))
   }
 
   figures = Hand { ink: :blue, size: 13.0 }

@@ -102,6 +102,30 @@ test "a flooder's rest is marked unused, and a correction goes after that" {
     == "90 min rests (unused) 30 min rests"
 }
 
+test "a card underlines just the kept habit, in the keeper's ink, on every night" {
+  (pool, kept) = each((0, Habit.rest), (1, Habit.bed), (2, Habit.wall), (3, Habit.layer))
+  var season = Season.new(1, lineup_with(Keeper { ..rivals[pool], kept }))
+  for _ in 0..2 {
+    page = season.play_night()
+    film = shoot(page)
+    said = cards.habit_words(page.night.runs[pool].keeper.habits, kept)
+    for frame in [0, reel.frames - 1] {
+      svg = still(film, frame)
+      for lane in 0..4 {
+        on_cards = reading.lines(svg, layout.ink_of(lane))
+          .filter(line => reading.is_inside(line[0], point(0.0, 660.0), margin_left, 120.0))
+        expect on_cards.size == if lane == pool { 1 } else { 0 }
+        for line in on_cards {
+          [start, reach] = line else panic("an underline is straight")
+          expect start.x == pool_corner(pool).x and reach.y.abs() < 2.0
+          expect reading.text_in(reading.words(svg), start.moved(0.0, -7.0), reach.x, 6.0) == said
+          expect (reach.x - cards.habit_hand.width(said)).abs() < 1.0
+        }
+      }
+    }
+  }
+}
+
 test "each card's total takes in tonight's harvest just when every scale has settled" {
   var season = Season.new(1, rivals), totals = [0, 0, 0, 0]
   for _ in 0..3 {
