@@ -12,9 +12,8 @@ const name_room = 100.0
 const name_pitch = 20.0
 const wins_top = 768.0
 const small = Hand {}
-
-// Level keepers' lines lie on one another, so each is drawn thinner than the last.
-const line_widths = [5.0, 3.7, 2.5, 1.4]
+const line_width = 3.2
+const stretches = 72  // The season is cut into these, each about 12 pixels wide.
 
 pub fn draw(tallies: [Tally]) -> Html {
   nights = tallies[0].harvests.size
@@ -71,24 +70,47 @@ fn chart(
   most = max(kilos.join([]).max() else panic("a season has keepers"), 1)
   step = round_step(most, 6)
   pixels_per_kilo = (far_y - zero_y) / F64(most.round_up(step))
-  var parts = List<Html>(), ends = List<Point>()
+  var parts = List<Html>()
   for mark in 0..=most.round_up(step) by step {
     at = point(left, zero_y + F64(mark) * pixels_per_kilo)
     parts.push(pen.stroke(pen.dash(at, right - left, 0.0), :pencil, 1.0, 0.35))
     parts.push(small.write("{mark} kg", at.moved(-small.width("{mark} kg") - 10.0, 4.0)))
   }
 
-  for lane, own in kilos {
-    line = List.filled_by(own.size, night => {
-      point(night_x(night, own.size - 1), zero_y + F64(own[night]) * pixels_per_kilo)
-    })
+  lines = kilos.map(own => List.filled_by(own.size, night => {
+    point(night_x(night, own.size - 1), zero_y + F64(own[night]) * pixels_per_kilo)
+  }))
 
-    parts.push(pen.stroke(pen.through(line), ink_of(lane), line_widths[lane]))
-    ends.push(line[own.size - 1])
-  }
-
+  ends = lines.map(line => line[line.size - 1])
+  parts.push(woven(lines))
   parts.push(end_names(ends, max(zero_y, far_y), tallies, ranked))
   Html.join(parts)
+}
+
+// From bottom to top. Each lane is on top in one of these, and above any other lane in two.
+const stackings = [[3, 2, 1, 0], [0, 1, 2, 3], [2, 3, 0, 1], [1, 0, 3, 2]]
+
+// Level keepers' lines lie on one another, so they take turns on top, a short stretch at a time.
+fn woven(lines: [List<Point>]) -> Html {
+  var parts = List<Html>()
+  for stretch in 0..stretches {
+    (from, to) = (night_x(stretch, stretches), night_x(stretch + 1, stretches))
+    for lane in stackings[stretch % stackings.size] {
+      line = lines[lane]
+      piece =
+        [point_at(line, from)] + line.filter(each => from < each.x < to) + [point_at(line, to)]
+      parts.push(pen.stroke(pen.through(piece), ink_of(lane), line_width))
+    }
+  }
+
+  Html.join(parts)
+}
+
+// Where a line that runs from left to right passes `x`.
+fn point_at(line: [Point], x: F64) -> Point {
+  before = line[1..].partition_point(each => each.x < x)
+  (from, to) = (line[before], line[before + 1])
+  from.mixed(to, (x - from.x) / (to.x - from.x))
 }
 
 // Each name is as near the end of its line as the others leave room for, and above `bottom`.

@@ -36,41 +36,97 @@ fn x_of(words: [Word], night: Int) -> F64 {
 }
 
 // Each keeper's line between `top` and `bottom` shows these kilos, going by the figures beside it.
-fn check_chart(art: Str, words: [Word], top: F64, bottom: F64, kilos: fn(Int, Int) -> Int) -> Int {
+fn check_chart(
+  art: Str,
+  words: [Word],
+  top: F64,
+  bottom: F64,
+  nights: Int,
+  kilos: fn(Int, Int) -> Int,
+) {
   figures = words
     .filter(word => word.at.x < left and top < word.at.y < bottom and word.text != "kg")
     .map(word => (word.text.to_float() else panic("not a number"), word.at.y - 4.0))
     .sorted_by(figure => figure.0)
   [(_, zero_y), .., (most, far_y)] = figures else panic("no scale")
   expect figures[0].0 == 0.0
-  var points = 0
   for lane in 0..4 {
-    [line] = reading.lines(art, ink_of(lane)).filter(each => top < each[0].y < bottom) else {
-      panic("a keeper has one line")
-    }
+    pieces = reading.lines(art, ink_of(lane)).filter(each => top < each[0].y < bottom)
+    for at in 1..pieces.size { expect pieces[at - 1].last() == pieces[at][0] }
 
-    for night, drawn in line {
+    line = pieces.join([])
+    expected = List.filled_by(nights + 1, night => {
       share = F64(kilos(lane, night)) / most
-      expect share <= 1.0 and (drawn.y - zero_y - share * (far_y - zero_y)).abs() < 1.0
-      expect (drawn.x - x_of(words, night)).abs() < 1.0
+      expect share <= 1.0
+      point(x_of(words, night), zero_y + share * (far_y - zero_y))
+    })
+
+    expect line.map(each => each.x).is_sorted()
+    for aim in expected {
+      expect line.any(drawn => (drawn.x - aim.x).abs() < 1.0 and (drawn.y - aim.y).abs() < 1.0)
     }
 
-    points += line.size
+    for drawn in line { expect reading.distance(drawn, expected) < 1.0 }
   }
-
-  points
 }
 
 test "each keeper's lines show their running total, and how far behind it is, after every night" {
   each_season((tallies, art, words) => {
-    points = 4 * (tallies[0].harvests.size + 1)
-    expect points
-      == check_chart(art, words, 110.0, 470.0, (lane, night) => kilos_after(tallies[lane], night))
-    expect points == check_chart(art, words, 515.0, 710.0, (lane, night) => {
+    nights = tallies[0].harvests.size
+    check_chart(
+      art,
+      words,
+      110.0,
+      470.0,
+      nights,
+      (lane, night) => kilos_after(tallies[lane], night),
+    )
+    check_chart(art, words, 515.0, 710.0, nights, (lane, night) => {
       best = tallies.map(tally => kilos_after(tally, night)).max() else panic("no keepers")
       best - kilos_after(tallies[lane], night)
     })
   })
+}
+
+fn keepers_strokes(art: Str) -> List<reading.Stroke> {
+  reading.strokes(art, List.filled_by(4, lane => ink_of(lane)))
+}
+
+test "the four lines are equally strong, and much stronger than the rules behind them" {
+  each_season((_, art, _) => {
+    strokes = keepers_strokes(art)
+    expect strokes.all(each => each.width == strokes[0].width and each.opacity == 1.0)
+    expect reading.strokes(art, [:pencil]).all(rule => 3.0 * rule.width <= strokes[0].width)
+  })
+}
+
+test "keepers who are level all show, each on a fair share of their line and never far apart" {
+  is_level = List.filled_by(4, _ => each(true, false))
+  level = [0, 1, 2, 3].filter(lane => is_level[lane])
+  if level.is_empty() { return }
+  nights = each(1, 100)
+  tallies = List.filled_by(4, lane => Tally {
+    name: names[lane],
+    harvests: List.filled(nights, Harvest {
+      kilos: if is_level[lane] { 600 } else { 0 },
+      has_won: is_level[lane],
+    }),
+  })
+
+  // The ink that's on top at every other pixel of the 0 kg rule, where the leaders' lines lie.
+  strokes = keepers_strokes(draw(tallies).xml()).filter(each => each.points[0].y > 515.0)
+  seen = List.filled_by(420, at => {
+    spot = point(right - 2.0 * F64(at), strokes[0].points[0].y)
+    top = strokes.last_where(each => reading.distance(spot, each.points) < each.width / 2.0)
+    top?.color else panic("a gap in the line")
+  })
+
+  for lane in level {
+    color = ink_of(lane).color
+    share = F64(seen.count(each => each == color)) / F64(seen.size)
+    expect 0.7 < share * F64(level.size) < 1.55
+    expect seen.chunks(30).all(sixty_pixels => sixty_pixels.has(color))
+  }
 }
 
 test "beside each name, there's a dot under just the nights that the keeper won" {

@@ -57,6 +57,37 @@ pub fn lines(svg: Str, ink: Ink) -> List<List<Point>> {
   shapes(svg, "stroke", ink).map(shape => pairs(shape))
 }
 
+pub data Stroke { color: Text, width: F64, opacity: F64, points: List<Point> }
+
+// The lines in any of these inks, handwriting aside, in the order that they're laid on the page.
+pub fn strokes(svg: Str, inks: [Ink]) -> List<Stroke> {
+  var found = List<Stroke>()
+  for tag in svg.split('<') {
+    color = attribute(tag, "stroke")
+    if inks.any(ink => ink.color == color) and attribute(tag, "transform") == "" {
+      width = attribute(tag, "stroke-width").to_float() else panic("no width")
+      opacity = attribute(tag, "stroke-opacity").to_float() else panic("no opacity")
+      found.push(Stroke { color, width, opacity, points: pairs(attribute(tag, "d")) })
+    }
+  }
+
+  found
+}
+
+// How far a spot is from a line that goes straight from point to point.
+pub fn distance(spot: Point, line: [Point]) -> F64 {
+  var least = F64.infinity()
+  for at, to in line[1..] {
+    from = line[at]
+    (x, y) = (to.x - from.x, to.y - from.y)
+    along = ((spot.x - from.x) * x + (spot.y - from.y) * y) / max(x * x + y * y, F64.epsilon())
+    nearest = from.mixed(to, along.clamp(0.0, 1.0))
+    least = min(least, (spot.x - nearest.x).hypot(spot.y - nearest.y))
+  }
+
+  least
+}
+
 // A box that's filled from its bottom up has a negative height.
 pub data Patch { corner: Point, width: F64, height: F64 }
 
