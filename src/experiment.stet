@@ -25,6 +25,10 @@ spec fn is_fair(made: Experiment, keeper: Contender) -> Bool {
   }
 }
 
+spec fn spares_kept(keeper: Contender, tried: Experiment?) -> Bool {
+  if tried is some(made) { keeper.kept != made.idea.habit or keeper.habits.layer == 15 }
+}
+
 spec fn habits_after(keeper: Contender, tried: Experiment?) -> Habits {
   tried?.habits else keeper.habits
 }
@@ -43,6 +47,9 @@ pub fn plan(keepers: [Contender]) -> List<Experiment?> {
   claim every at, tried in result {
     if tried is some(made) { is_fair(made, keepers[at]) and has_cause(keepers, at) }
   }
+
+  // Among four keepers, only a flooder can be driven to experiment with their kept habit.
+  claim every at, tried in result { keepers.size > 4 or spares_kept(keepers[at], tried) }
 
   claim every a, first in keepers {
     every b, second in keepers {
@@ -80,6 +87,7 @@ spec fn is_in_step(keepers: [Contender], experiments: [Experiment?], in_use: [Ha
       and if tried is some(made) {
         is_fair(made, keepers[at])
           and has_cause(keepers, at)
+          and (keepers.size > 4 or spares_kept(keepers[at], tried))
           and every other, habits in in_use { other == at or not are_alike(habits, in_use[at]) }
       }
   }
@@ -123,7 +131,13 @@ fn choose(keeper: Contender, in_use: [Habits]) -> Experiment? {
 
   // The keeper and their twin are two of four, and the other two can't block three ideas.
   claim if in_use.size <= 4 and in_use.count(habits => are_alike(habits, keeper.habits)) >= 2 {
-    result is not none
+    result is not none and spares_kept(keeper, result)
+  }
+
+  claim if result is some(made) and keeper.kept == made.idea.habit {
+    every idea: Idea {
+      is_blocked(idea, 1, keeper, in_use) and is_blocked(idea, 2, keeper, in_use)
+    }
   }
 
   // No two keepers may work alike, so as a last resort the kept habit has to go.
@@ -151,6 +165,7 @@ fn first_free(keeper: Contender, in_use: [Habits], times: Int) -> Experiment? {
     is_fair(made, keeper) and every habits in in_use { not are_alike(habits, made.habits) }
   }
 
+  claim if result is some(made) { keeper.kept != made.idea.habit }
   claim if result is none {
     every idea: Idea { is_blocked(idea, times, keeper, in_use) }
   }

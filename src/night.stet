@@ -31,7 +31,7 @@ pub fn Night.play(take weather: Weather, keepers: [Keeper]) -> Night {
   Night { weather, runs }
 }
 
-// Neither a name nor a place in the row gives anyone an edge.
+// No name, kept habit or place in the row gives anyone an edge.
 pub proof fn same_habits_same_harvest(night: Night, a: Size, b: Size) {
   require a < night.runs.size, b < night.runs.size
   require night.runs[a].keeper.habits == night.runs[b].keeper.habits

@@ -89,6 +89,28 @@ pub fn Season.play_night(edit self) -> Page {
     }
   }
 
+  // "Keeping my 6 m wall." is said only of a kept habit, which is the same the next night.
+  claim every at, given in result.verdicts {
+    if keeping(given, result.experiments[at]) is some(habit) {
+      (old @keepers)[at].kept == habit
+        and not @keepers[at].habits.differs((old @keepers)[at].habits, habit)
+    }
+  }
+
+  // One of four keepers loses their kept habit only if it's all that differed from the winner's, or
+  // to an experiment that they make while flooding.
+  claim every at, mine in old @keepers {
+    if @keepers.size <= 4
+        and mine.kept is some(habit)
+        and @keepers[at].habits.differs(mine.habits, habit) {
+      if result.verdicts[at] is :lost(theft) and theft.habit == habit {
+        count_differences(mine.habits, (old @keepers)[theft.victim].habits) == 1
+      } else {
+        result.verdicts[at].next_habits(result.night, at).layer == 15
+      }
+    }
+  }
+
   claim result.totals_at_dusk == (old @tallies).map(tally => tally.total())
 
   // Each tally gains what its keeper's scales showed, and a win if that was circled.
@@ -135,6 +157,7 @@ spec fn is_carried_out(
   after: Keeper,
 ) -> Bool {
   after.name == before[at].name
+    and after.kept == before[at].kept
     and every habit: Habit {
       is_stolen = given is :lost(theft) and theft.habit == habit
       is_tried = tried is some(made) and made.idea.habit == habit

@@ -1,6 +1,6 @@
 // What the weighing means for each keeper, and the note that they leave in the margin.
 import ./blame { Excuse }
-import ./habits { Habit, Habits }
+import ./habits { Habit, Habits, count_differences }
 import ./night { Night }
 
 pub type Verdict = won(lead: Int) | tied | no_ice | lost(Theft)
@@ -39,6 +39,13 @@ spec fn is_true_theft(theft: Theft, night: Night, at: Size, earlier: [Verdict]) 
     and theft.kilos_short == theirs.kilos - mine.kilos
     and mine.keeper.habits.differs(theirs.keeper.habits, theft.habit)
     and (if theft.excuse is some(excuse) { blame.is_true(excuse, mine) } else { true })
+    and (mine.keeper.kept != theft.habit
+      or count_differences(mine.keeper.habits, theirs.keeper.habits) == 1)
+    and (if theft.passed_over is some(habit) {
+      mine.keeper.kept == habit
+        and theft.habit != habit
+        and mine.keeper.habits.differs(theirs.keeper.habits, habit)
+    })
     and if theft.grudge is some(habit) {
       theft.victim < earlier.size
         and earlier[theft.victim] is :lost(first)
