@@ -4,8 +4,13 @@
 - **May a loser steal nothing, to keep a habit?** If the kept habit is all that differs from the
   winner's, there's no other to steal. Rule 5 and the spec have every loser copy one, so they give
   up the kept habit, with an ordinary note. From then on they keep the one that replaced it.
+  This is common: `--keeper Ada --wall 6 --keep wall` loses the wall at the third dawn. Of 2,000
+  entrants, half of them flooders, 24% lost the kept habit within 4 nights and 66% within 10. If
+  rule 5 let that loser steal nothing, no theft would ever take it.
 - **May two keepers work alike, to keep a habit?** Rivals can block every idea that spares both the
   kept habit and the one just stolen. Rule 7 says no, so the experiment then changes the kept habit.
+  It's rare, and only happens to a flooder. See night 4 of
+  `--seed 89 --keeper Golnar --layer 15 --rest 120 --wall 4 --bed straw --keep layer`.
 - **When is "dawn"?** A wall can only hold off the sun if the sun gets a turn. So the sun rises at
   06:00 and the harvests are weighed at 08:30.
 - **Does the user's keeper get a fifth pool?** The spec has four pools, so no: they take a rival's.

@@ -43,9 +43,9 @@ stolen that habit, they write "Keeping my 6 m wall." and steal the one that they
 Their experiments pass over it too. Rivals may still steal it from them. Their card underlines it.
 
 **The contest's rules come first, so a kept habit can still go.** Every loser has to copy something,
-so if it's all that differs from the winner's, your keeper takes the winner's. That's common in a
-long season, as the keepers grow alike. And no two keepers may work alike, so a flooder who has no
-other idea left experiments with it. Either way, they then keep the habit that replaced it.
+so if it's all that differs from the winner's, your keeper takes the winner's. That's common, as the
+keepers grow alike: above, it happens at the third dawn. And no two keepers may work alike, so a
+flooder who has no other idea left experiments with it. Either way, they then keep the new one.
 
 ## How sure is it?
 
@@ -57,13 +57,16 @@ other idea left experiments with it. Either way, they then keep the habit that r
 - A pool has three specks of dust. A cell with no speck, no ice and no icy neighbor stays liquid down
   to -4 °C, and no water is left without ice below -5 °C. Both are to a thousandth of a degree.
 - All the pools of a night are run from the same weather and ration, and the same habits make the
-  same harvest in any pool.
+  same harvest in any pool, whether or not one is kept.
 - The winners are just those with the heaviest harvest. Each loser starts the next night with one of
   the leftmost winner's habits in place of a different one. An experiment changes the one habit that
   it names, which is never the one just stolen. No other habit changes, and the leftmost winner
   changes nothing.
 - From night 2 on, no two keepers start a night working alike. With four keepers, there's always an
   idea left for one who has to experiment.
+- A kept habit changes only if it's all that differed from the winner's, or by an experiment that the
+  keeper makes while flooding. A habit that's picked for "Keeping my" is the kept one, and is the same
+  the next night.
 - Each total is the sum of that keeper's harvests, and so is each running total up to its night. The
   champions are just those with the heaviest total above zero. The result has every keeper, heaviest
   first, with ties from left to right.
@@ -78,16 +81,19 @@ The proofs stop at those facts and figures. They say nothing of what's printed o
 
 **Only tested:**
 
-- Who experiments, and which idea they pick, against a plain model and seven whole seasons.
+- Who experiments, and which idea they pick, against a plain model and twelve whole seasons. That
+  includes a flooder's giving up a kept habit only when no other idea is left.
+- That "Keeping my" is said whenever a theft was passed over and the habit stays.
 - The count of nights won.
 - The rest of the wording, each line in the terminal, and that the options reach the season.
 - The words on the page. Tests read the handwriting back from its ink, and check the heading, the
-  cards with their corrections and totals, the scales, whose note is under each name, and that an
-  entry of the log appears when the clock reaches its time. They can't tell whether a letter is well
-  shaped.
+  cards with their corrections, underlines and totals, the scales, whose note is under each name, and
+  that an entry of the log appears when the clock reaches its time. They can't tell whether a letter
+  is well shaped.
 - That the longest notes keep clear of each other, the log and the edge, and that a figure stays with
   its unit. Words in the viewer's fonts aren't measured.
-- The closing page's lines, dots, figures and circles, for 1 to 100 nights.
+- The closing page's lines, dots, figures and circles, for 1 to 100 nights. The lines are equally
+  thick, and level keepers all show.
 - The pictures: the circle, needles, water, ticks, sunlight, walls, straw, jars and charts agree with
   the record in sample frames, and the film shows what the stills do. Sunlit water is blue. Of the
   sky and the keepers' poses, only a little is checked.
@@ -95,7 +101,7 @@ The proofs stop at those facts and figures. They say nothing of what's printed o
 - That an earlier run's stills do get removed, that your own pictures with such names don't, and that
   two runs in one folder take turns.
 - That a name which looks just like a rival's takes that rival's pool.
-- Which habit a loser blames, the share of the sky that a wall hides, and the forecast.
+- Which habit a loser blames most or next most, the share of the sky that a wall hides, and the forecast.
 - The rates at which heat flows, which are textbook formulas tuned for a good contest, and no guide
   to making real ice.
 
