@@ -58,32 +58,33 @@ flooder who has no other idea left experiments with it. Either way, they then ke
   to -4 °C, and no water is left without ice below -5 °C. Both are to a thousandth of a degree.
 - All the pools of a night are run from the same weather and ration, and the same habits make the
   same harvest in any pool, whether or not one is kept.
-- The winners are just those with the heaviest harvest. Each loser starts the next night with one of
-  the leftmost winner's habits in place of a different one. An experiment changes the one habit that
-  it names, which is never the one just stolen. No other habit changes, and the leftmost winner
-  changes nothing.
+- The winners are just those with the heaviest harvest above zero. Each loser starts the next night
+  with one of the leftmost winner's habits in place of a different one.
+- An experiment changes one habit, which is never the one just stolen. Only thefts and experiments
+  change habits, and the leftmost winner changes nothing.
 - From night 2 on, no two keepers start a night working alike. With four keepers, there's always an
   idea left for one who has to experiment.
-- A kept habit changes only if it's all that differed from the winner's, or by an experiment that the
-  keeper makes while flooding. A habit that's picked for "Keeping my" is the kept one, and is the same
-  the next night.
+- A kept habit can be lost in only two ways. A theft can replace it, if it's all that differed from
+  the winner's. An experiment can, if the keeper floods or has just stolen a flood.
+- A keeper decides to write "Keeping my" only of their kept habit, and still has it the next night.
 - Each total is the sum of that keeper's harvests, and so is each running total up to its night. The
   champions are just those with the heaviest total above zero. The result has every keeper, heaviest
   first, with ties from left to right.
 - The facts behind the margin's notes agree with the night's record: who won and by how much, each
   excuse and each grudge. The morning's melt is counted from the most ice there was from sunrise on.
+  One excuse's figure is only tested: the share of the sky that a wall hides.
 - An excuse's words quote its figure, and no other number.
 - The running log has who was first to each milestone that anyone reached, in order of time.
-- A run removes no file unless its name is `dawn-` or `frame-`, then digits and dashes, then `.svg`.
-  That doesn't cover the files that it saves over.
+- A run picks a file to remove only if its name is `dawn-` or `frame-`, then digits and dashes, then
+  `.svg`. That doesn't cover the files that it saves over.
 
-The proofs stop at those facts and figures. They say nothing of what's printed or drawn from them.
+Apart from an excuse's figure, nothing is proved of how those facts are worded, printed or drawn.
 
 **Only tested:**
 
 - Who experiments, and which idea they pick, against a plain model and twelve whole seasons. That
   includes a flooder's giving up a kept habit only when no other idea is left.
-- That "Keeping my" is said whenever a theft was passed over and the habit stays.
+- That a keeper who passes over a theft, and still has the habit, does write "Keeping my".
 - The count of nights won.
 - The rest of the wording, each line in the terminal, and that the options reach the season.
 - The words on the page. Tests read the handwriting back from its ink, and check the heading, the
@@ -96,12 +97,13 @@ The proofs stop at those facts and figures. They say nothing of what's printed o
   thick, and level keepers all show.
 - The pictures: the circle, needles, water, ticks, sunlight, walls, straw, jars and charts agree with
   the record in sample frames, and the film shows what the stills do. Sunlit water is blue. Of the
-  sky and the keepers' poses, only a little is checked.
+  sky and the keepers' poses, only a little is checked. No test plays the film in a browser.
 - That ice does start at the specks and creep.
-- That an earlier run's stills do get removed, that your own pictures with such names don't, and that
-  two runs in one folder take turns.
-- That a name which looks just like a rival's takes that rival's pool.
-- Which habit a loser blames most or next most, the share of the sky that a wall hides, and the forecast.
+- That an earlier run's stills do get removed, and that other pictures with such names don't. A still
+  that you've copied or written on can count as the notebook's, so give it another kind of name.
+- That two runs in one folder take turns.
+- That a rival's name takes that rival's pool, even with spaces around it or invisible marks in it.
+- Which habit a loser blames most or next most, which excuse goes with it, and the forecast.
 - The rates at which heat flows, which are textbook formulas tuned for a good contest, and no guide
   to making real ice.
 
