@@ -51,3 +51,33 @@ README.md or NOTES.md allows each of these.
   100 nights, looked at in Chromium. So was the film's loop.
 - Links, pipes and folders in place of its files, an emptied still, one notebook inside another, five
   runs at once in one folder, and runs that were killed and then run again.
+
+## 2027-01-06, a second review, of 9611505
+
+No new bug was found, but this review ran out of time: see "Not tried". No code has changed since
+the review above, so its bug still stands.
+
+### For the owner to decide
+1. **The saved frames leave out the film's ending.** README.md says that `--every 1` "saves them
+   all". For four nights it saves 1,080 of the film's 1,230 frames, and none is the closing page. So a
+   video made from `frames/` never shows the champion. That page is saved as `season.svg`.
+2. **From 100 nights on, the frames' names sort out of order.** After `-n 365 --every 270`,
+   `frame-100-000.svg` comes straight after `frame-10-000.svg`. A tool that takes them in the order
+   of their bytes would play night 100 before night 11.
+3. **A run that fails leaves the earlier season's result beside the new pages.** Run `-n 3`, and then
+   `-n 3 --seed 5 --keeper Ada` under `trap '' XFSZ; ulimit -f 4000`. It reports the error and exits
+   with 1. Then `dawn-1.svg` has Ada, and `season.svg` is the old one, without her. NOTES.md says only
+   that the earlier film is left.
+
+### What else was tried
+- Reading all of the code but the `.tests` files against the spec, the last two feature tickets and
+  NOTES.md, with the physics, the excuses and the running log in mind.
+- A frame from the middle of a night and one from the middle of a weighing, looked at in Chromium.
+- 24 odd folders, such as an empty name, `-`, `..`, a file, a new line, bad UTF-8, and 255 and 256
+  letters. Each run either succeeded or was refused with a message.
+- Standard output that's full or closed. The run says so, fails, and leaves the earlier film.
+- A season of 365 nights. It took 28 s and 24 MB of memory, and its film is 1.2 GB.
+
+### Not tried
+Neither review has checked the harvests, the excuses' figures or the running log against a separate
+model of the physics, or the mid-night pictures against the books for an entrant with extreme habits.
