@@ -22,3 +22,13 @@ test "a later page plays after the earlier ones" {
   expect reel.playing(2)
     == "<g display='none'><set attributeName='display' to='inline' begin='film.begin+54300ms' dur='500ms'/><i>1</i></g>\n"
 }
+
+// A browser visits every timer in the film for each picture that it shows. A timer is whatever has
+// a `begin`.
+test "however much is drawn on a page, it needs no more timers than it has frames" (
+  spans: List<(u8, u8)>,
+) {
+  var reel = Reel.new()
+  for (from, until) in spans { reel.animate(from, until, frame => digit(u8(frame))) }
+  expect reel.playing(0).count(" begin=") <= frames
+}
