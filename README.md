@@ -97,7 +97,10 @@ Apart from an excuse's figure, nothing is proved of how those facts are worded, 
   thick, and level keepers all show.
 - The pictures: the circle, needles, water, ticks, sunlight, walls, straw, jars and charts agree with
   the record in sample frames, and the film shows what the stills do. Sunlit water is blue. Of the
-  sky and the keepers' poses, only a little is checked. No test plays the film in a browser.
+  sky and the keepers' poses, only a little is checked.
+- That a film of 10 nights, once loaded, shows at least 100 of each night's 145 frames before the
+  weighing, and never freezes for a second. `slow/play_film.py` plays it in Chromium, and isn't part
+  of the gate. No other browser has been tried.
 - That ice does start at the specks and creep.
 - That an earlier run's stills do get removed, and that other pictures with such names don't. A still
   that you've copied or written on can count as the notebook's, so give it another kind of name.

@@ -20,25 +20,37 @@ import xml.etree.ElementTree as xml
 def flat(elements):
     return [(part.tag, part.attrib) for element in elements for part in element.iter()]
 
+def span(timer):
+    begin, length = (int(re.search(r"\d+", timer.get(key))[0]) for key in ["begin", "dur"])
+    return range(begin, begin + length)
+
+# The art that a page shows at this time, going by its timers and the film's style.
+def showing(page, style, now):
+    running = [timer for timer in page.findall("{*}set") if now in span(timer)]
+    classes = running[-1].get("to").split() if running else []
+    cels = {cel: cel.get("display") for cel in page.findall("{*}g")}
+    for selectors, display in re.findall(r"(.*){display:(\w+)}", style.text):
+        picked = {inner for outer, inner in re.findall(r"\.(\w+)>\.(\w+)", selectors) if outer in classes}
+        cels.update({cel: display for cel in cels if picked.intersection(cel.get("class").split())})
+    return [part for cel, display in cels.items() if display != "none" for part in cel]
+
 for folder, nights in [("notebook", 4), ("odd", 1)]:
-    *film, (projector, *poster) = xml.parse(f"{folder}/film.svg").getroot()
-    paper = [part for part in film if part.get("display") != "none"]
+    *film, style, (projector, *poster) = xml.parse(f"{folder}/film.svg").getroot()
+    paper = [part for part in film if part.find("{*}set") is None]
+    pages = film[len(paper):]
     assert flat(paper + poster) == flat(xml.parse(f"{folder}/dawn-1.svg").getroot()), "poster"
 
-    cels = []
-    for timer, *art in film[len(paper):]:
-        begin, length = (int(re.search(r"\d+", timer.get(key))[0]) for key in ["begin", "dur"])
-        cels.append((begin, begin + length, art))
+    end = max(span(timer).stop for page in pages for timer in page.findall("{*}set"))
+    assert span(projector) == range(end) == range(nights * 27000 + 15000), "loop"
 
     stills = [(f"{folder}/dawn-{night}.svg", night, 269) for night in range(1, nights + 1)]
     stills += [(f"{folder}/season.svg", nights + 1, frame) for frame in [0, 149]]
-    assert projector.get("dur") == f"{max(end for _, end, _ in cels)}ms", "loop"
     for name in glob.glob(f"{folder}/frames/*.svg"):
         stills.append((name, *map(int, re.findall(r"\d+", name))))
 
     for name, night, frame in stills:
         now = ((night - 1) * 270 + frame) * 100
-        shown = [part for begin, end, art in cels if begin <= now < end for part in art]
+        shown = [part for page in pages for part in showing(page, style, now)]
         assert flat(paper + shown) == flat(xml.parse(name).getroot()), name
 PYTHON
 

@@ -41,21 +41,38 @@ pub fn Reel.still(self, frame: Int) -> Html {
 
 // The cels, timed to play after this many earlier pages. They need a `projector` in the same file.
 // This is Text because an Html takes no numbers in a <set>.
+//
+// A browser visits every timer in the film for each picture that it shows, and can't keep up with
+// one for each cel. So each frame has a timer, which sets the page's class to the frames that it
+// has reached, as in "reached0 reached1 reached2". The projector's style then picks the cels.
 pub fn Reel.playing(self, pages_before: Int) -> Text {
-  @cels
-    .map(cel => {
-      begin = (pages_before * frames + cel.from) * frame_ms
-      duration = (cel.until - cel.from) * frame_ms
-      "<g display='none'><set attributeName='display' to='inline' begin='film.begin+{begin}ms' dur='{duration}ms'/>{cel.art.xml()}</g>\n"
-    })
-    .join("")
+  length = @cels.map(cel => cel.until).max() else return ""
+  var page = "", reached = List<Text>()
+  for frame in 0..length {
+    reached.push("reached{frame}")
+    begin = (pages_before * frames + frame) * frame_ms
+    page.add(
+      "<set attributeName='class' to='{reached.join(" ")}' begin='film.begin+{begin}ms' dur='{frame_ms}ms'/>\n"
+    )
+  }
+
+  for cel in @cels {
+    page.add("<g display='none' class='from{cel.from} until{cel.until}'>{cel.art.xml()}</g>\n")
+  }
+
+  "<g>\n{page}</g>\n"
 }
 
 // Starts the film, and starts it again after these nights and the closing page. A viewer that can't
 // play it shows the poster.
 pub fn projector(nights: Int, poster: Html) -> Text {
+  showing = List.filled_by(frames, frame => ".reached{frame}>.from{frame}").join(",")
+  hiding = List.filled_by(frames, frame => ".reached{frame}>.until{frame}").join(",")
   duration = (nights * frames + closing_frames) * frame_ms
-  "<g><set id='film' attributeName='display' to='none' begin='0s;film.end' dur='{duration}ms'/>{poster.xml()}</g>\n"
+
+  // Where both rules apply, the later one wins.
+  "<style>{showing}\{display:inline}\n{hiding}\{display:none}</style>\n"
+    + "<g><set id='film' attributeName='display' to='none' begin='0s;film.end' dur='{duration}ms'/>{poster.xml()}</g>\n"
 }
 
 // Many small marks in one ink, which come and go. Those with the same span share a cel.

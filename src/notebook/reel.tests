@@ -18,9 +18,16 @@ test "a mark shows in just the frames that it should" (shown: [Bool; 8]) {
 
 test "a later page plays after the earlier ones" {
   var reel = Reel.new()
-  reel.animate(3, 8, _ => digit(1))
-  expect reel.playing(2)
-    == "<g display='none'><set attributeName='display' to='inline' begin='film.begin+54300ms' dur='500ms'/><i>1</i></g>\n"
+  reel.animate(1, 3, _ => digit(1))
+  expect reel.playing(2) == """
+    <g>
+    <set attributeName='class' to='reached0' begin='film.begin+54000ms' dur='100ms'/>
+    <set attributeName='class' to='reached0 reached1' begin='film.begin+54100ms' dur='100ms'/>
+    <set attributeName='class' to='reached0 reached1 reached2' begin='film.begin+54200ms' dur='100ms'/>
+    <g display='none' class='from1 until3'><i>1</i></g>
+    </g>
+
+    """
 }
 
 // A browser visits every timer in the film for each picture that it shows. A timer is whatever has
