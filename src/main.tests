@@ -99,6 +99,27 @@ test "the film and a page for each dawn are saved" with scenarios {
   })
 }
 
+test "the film has the last ten nights at most, and every night is printed and saved"
+    with scenarios {
+  set_time_limit(120s)
+  nights = each(1, 10, 11, 13)
+  with_tool(() => {
+    printed = run_command("out -n {nights} --every 270").stdout
+    saved = read_file("out/film.svg") else panic("no film")
+    for night in 1..=nights {
+      heading = "Night {night}: "
+      expect saved.contains(heading) == (nights - night < 10)
+      expect printed.contains(heading)
+      for name in ["dawn-{night}.svg", "frames/frame-{night.zero_pad(2)}-000.svg"] {
+        expect read_file("out/{name}") is some(still) and still.contains(heading)
+      }
+    }
+
+    expect saved.contains("The season: {nights} night")
+    expect printed.ends_with(if nights > 10 { "watch the last 10 nights.\n" } else { "watch.\n" })
+  })
+}
+
 test "the closing page has the printed result, and is saved over any season.svg" with scenarios {
   with_tool(() => {
     write_file("out/season.svg", "mine")
