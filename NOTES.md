@@ -66,7 +66,7 @@
   unused if the keeper floods that night. Its total takes in the harvest once the scales have settled.
 - The season's result goes heaviest first, with ties from left to right. "Won" counts dead heats.
 - The closing page's four lines are equally thick. Where they coincide, they take turns on top.
-- The film holds its closing page for 15 seconds, and then loops.
+- A viewer that can't play the film shows the finished page of the film's first night.
 - A line never breaks between a figure and its unit, or inside "Air +3.7°C".
 - Water looks wet in the sun too. Only a dry bed turns the color of sand.
 - A winner's parting shot, such as "Obviously.", is temper and not a report.

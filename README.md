@@ -12,7 +12,8 @@ That prints four nights' results and the season's, and saves these in `notebook/
 that you name:
 
 - `film.svg` plays by itself in a browser, at 27 seconds and about 3 MB a night. It holds the closing
-  page for 15 seconds, and then loops.
+  page for 15 seconds, and then loops. **It has at most 10 nights:** a longer season's film has the
+  last 10, and then the whole season's closing page. Every night is still printed and saved as stills.
 - `dawn-1.svg` and so on are the finished pages.
 - `season.svg` is the closing page: the running totals, how far each was behind the leader, who won
   each night, and the champions.

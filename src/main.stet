@@ -82,28 +82,33 @@ fn run(options: Options) {
   _lock = io.lock("{folder}/")
   stills.make_room(folder)
   var season = Season.new(options.seed, options.lineup())
+  filmed = min(options.nights, film.most_nights)
+  left_out = options.nights - filmed
   io.save_with("{folder}/film.svg", add => {
     add(film.opening())
     var poster: Html = ""
-    for pages_before in 0..options.nights {
+    for nights_before in 0..options.nights {
       page = season.play_night()
       Console.print(page.text())
       shots = film.shoot(page)
-      if pages_before == 0 { poster = shots.still(reel.frames - 1) }
+      if nights_before == left_out { poster = shots.still(reel.frames - 1) }
+      if nights_before >= left_out { add(shots.playing(nights_before - left_out)) }
 
-      add(shots.playing(pages_before))
       stills.save(folder, page.number, shots, options.stride)
     }
 
     Console.print(standings.text(season.tallies))
     closing_page = film.shoot_closing_page(season.tallies)
     stills.save_closing_page(folder, closing_page)
-    add(closing_page.playing(options.nights))
-    add(reel.projector(options.nights, poster))
+    add(closing_page.playing(filmed))
+    add(reel.projector(filmed, poster))
     add(film.closing)
   })
 
-  Console.print("Open {options.folder?.text() else "notebook"}/film.svg in a browser to watch.")
+  what = if left_out > 0 { " the last {filmed} nights" } else { "" }
+  Console.print(
+    "Open {options.folder?.text() else "notebook"}/film.svg in a browser to watch{what}."
+  )
 }
 
 fn main() -> u8 {

@@ -12,6 +12,9 @@ test "$(grep -c '^Night' printed)" = 4
 "$PROGRAM" odd -n 1 --every 1 --keeper "<b>&'Zoë\" ]]> بی بی" --layer 1 --rest 870 --wall 0 > /dev/null
 test "$(ls odd/frames | wc -l)" = 270
 
+# Too many nights for the film, which leaves out the first two.
+"$PROGRAM" twelve -n 12 --every 100 > /dev/null
+
 # Every file is well-formed, and the playing film shows just what the stills do.
 python3 - <<'PYTHON'
 import glob, re
@@ -34,22 +37,24 @@ def showing(page, style, now):
         cels.update({cel: display for cel in cels if picked.intersection(cel.get("class").split())})
     return [part for cel, display in cels.items() if display != "none" for part in cel]
 
-for folder, nights in [("notebook", 4), ("odd", 1)]:
+for folder, first, last in [("notebook", 1, 4), ("odd", 1, 1), ("twelve", 3, 12)]:
     *film, style, (projector, *poster) = xml.parse(f"{folder}/film.svg").getroot()
     paper = [part for part in film if part.find("{*}set") is None]
     pages = film[len(paper):]
-    assert flat(paper + poster) == flat(xml.parse(f"{folder}/dawn-1.svg").getroot()), "poster"
+    assert flat(paper + poster) == flat(xml.parse(f"{folder}/dawn-{first}.svg").getroot()), "poster"
 
     end = max(span(timer).stop for page in pages for timer in page.findall("{*}set"))
-    assert span(projector) == range(end) == range(nights * 27000 + 15000), "loop"
+    assert span(projector) == range(end) == range((last - first + 1) * 27000 + 15000), "loop"
 
-    stills = [(f"{folder}/dawn-{night}.svg", night, 269) for night in range(1, nights + 1)]
-    stills += [(f"{folder}/season.svg", nights + 1, frame) for frame in [0, 149]]
+    stills = [(f"{folder}/dawn-{night}.svg", night, 269) for night in range(1, last + 1)]
+    stills += [(f"{folder}/season.svg", last + 1, frame) for frame in [0, 149]]
     for name in glob.glob(f"{folder}/frames/*.svg"):
         stills.append((name, *map(int, re.findall(r"\d+", name))))
 
     for name, night, frame in stills:
-        now = ((night - 1) * 270 + frame) * 100
+        if night < first:
+            continue
+        now = ((night - first) * 270 + frame) * 100
         shown = [part for page in pages for part in showing(page, style, now)]
         assert flat(paper + shown) == flat(xml.parse(name).getroot()), name
 PYTHON

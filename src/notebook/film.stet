@@ -18,6 +18,9 @@ import ./reel { Reel }
 import ./sky
 import ./ticks
 
+// A browser loads the whole film before it plays, and hangs on one that's much longer than this.
+pub const most_nights = 10
+
 pub fn shoot(page: Page) -> Reel {
   var film = Reel.new()
   draw_heading(edit film, page)
