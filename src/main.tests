@@ -183,6 +183,21 @@ test "a picture of the user's own is kept, though it's named like a still" with 
   })
 }
 
+test "a page that the user has copied or written on is kept, and the untouched ones go"
+    with scenarios {
+  with_tool(() => {
+    expect run_command("out -n 6 --every 270").exit_code == 0
+    copied = read_file("out/dawn-5.svg") else panic("no page")
+    changed = (read_file("out/dawn-4.svg") else panic("no page")) + "<!-- My best night. -->"
+    write_file("out/dawn-2027.svg", copied)
+    write_file("out/dawn-4.svg", changed)
+
+    expect run_command("out -n 2 --every 270").exit_code == 0
+    expect read_file("out/dawn-2027.svg") == copied and read_file("out/dawn-4.svg") == changed
+    for night in [3, 5, 6] { expect read_file("out/dawn-{night}.svg") is none }
+  })
+}
+
 test "two runs at once leave one season's notebook, and not a mix" with scenarios {
   set_time_limit(120s)
   with_tool(() => {
