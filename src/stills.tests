@@ -25,3 +25,74 @@ test "making room keeps every file that the notebook didn't draw" (
   make_room("out")
   for name in names { expect Fs.files.get(name) == theirs.bytes }
 }
+
+// Saves a season's stills, which all show these words.
+fn save_season(folder: Path, nights: Int, words: Str) {
+  var shots = Reel.new()
+  shots.show("<text>{words}</text>")
+  make_room(folder)
+  for night in 1..=nights { save(folder, night, shots, 270) }
+}
+
+const places: List<Text> = [
+  "dawn-1.svg",
+  "dawn-2.svg",
+  "dawn-02.svg",
+  "dawn-3.svg",
+  "frames/frame-01-000.svg",
+  "frames/frame-01-001.svg",
+  "frames/frame-03-000.svg",
+  "frames/dawn-1.svg",
+]
+
+type Pick = Int where 0 <= it < 8  // One of the places.
+
+type Meddling =
+  | copy_to(Pick, Pick)
+  | rename(Pick, Pick)
+  | bring_from_other_notebook(Pick)
+  | add_to_end(Pick, u8)
+  | change_byte(Pick, Size)
+  | cut_short(Pick, Size)
+
+fn meddle(step: Meddling) {
+  match step {
+    :copy_to(from, to) | :rename(from, to) => {
+      bytes = copy (Fs.files.get("out/{places[from]}") else return)
+      if step is :rename(_, _) { _ = Fs.files.swap_remove("out/{places[from]}") }
+      Fs.files["out/{places[to]}"] = bytes
+    }
+    :bring_from_other_notebook(pick) => {
+      bytes = copy (Fs.files.get("other/{places[pick]}") else return)
+      Fs.files["out/{places[pick]}"] = bytes
+    }
+    :add_to_end(pick, byte) => rewrite(pick, had => concat([had, [byte]]))
+    :change_byte(pick, at) => rewrite(pick, had => {
+      List.filled_by(had.size, each => if each == at % had.size { ~had[each] } else { had[each] })
+    })
+    :cut_short(pick, size) => rewrite(pick, had => copy had.first_items(size))
+  }
+}
+
+fn rewrite(pick: Pick, change: fn([u8]) -> List<u8>) {
+  had = copy (Fs.files.get("out/{places[pick]}") else return)
+  Fs.files["out/{places[pick]}"] = change(had)
+}
+
+test "whatever the user has done, making room removes just the stills that are as they were saved" (
+  steps: List<Meddling>,
+) {
+  save_season("other", 3, "Another season")
+  save_season("out", 2, "This season")
+  saved = copy Fs.files
+  for step in steps { meddle(step) }
+  found = copy Fs.files
+
+  make_room("out")
+  for name, bytes in found {
+    if name.starts_with("out/") and name.ends_with(".svg") {
+      is_untouched = saved.get(name) == bytes
+      expect if is_untouched { not Fs.files.has(name) } else { Fs.files.get(name) == bytes }
+    }
+  }
+}
