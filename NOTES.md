@@ -34,6 +34,9 @@
 8. Each total is exactly the sum of the kilos that the keeper's scales showed. The champions are just
    those with the heaviest total above zero.
 9. Notes never touch each other, the log or the page's edge.
+10. A run never removes a file that the user has made, renamed or changed. It does save over the
+    names that it makes itself.
+11. The film shows what the stills do.
 
 ## Other rules
 - A pool is ten metres square, in cells of a metre, and a ration is 1500 L. Every night starts with
@@ -73,8 +76,7 @@
 - A keeper entered under a rival's name takes that rival's pool, so no two share a name. Spaces
   at either end and invisible marks don't make a name different, but capitals do.
 - A word that the notebook's alphabet can't spell is set in one of the viewer's fonts.
-- A run first removes the folder's `dawn-N.svg` and `frames/frame-N-N.svg` files, but only those that
-  begin as the notebook's own do. It saves over whatever has the name of a file that it makes, and
-  leaves all other files alone.
+- A run removes only stills that the last run in that folder saved. So a page that's brought from
+  another notebook stays, even under its own name.
 - A run that's stopped leaves the earlier film, beside whatever pages it has saved of the new season.
 - A run waits while another is saving in the same folder, and then replaces its notebook.

@@ -19,7 +19,11 @@ that you name:
   each night, and the champions.
 - `frames/` has every 15th frame as a still. `--every 1` saves them all, for 10 frames a second.
 
-A run saves over any files with those names, and clears away an earlier run's other stills.
+A run saves over any files with those names, even if you've changed them. It clears away the earlier
+run's other stills, but only those that are just as that run saved them, under the same names. It
+knows them by the checksums in `.ice-before-sunrise-stills`, a hidden file in the folder. Stills that
+were saved before the program kept that file can't be told from yours, so they stay until you remove
+them.
 
 ## Enter a keeper
 
@@ -103,8 +107,8 @@ Apart from an excuse's figure, nothing is proved of how those facts are worded, 
   weighing, and never freezes for a second. `slow/play_film.py` plays it in Chromium, and isn't part
   of the gate. No other browser has been tried.
 - That ice does start at the specks and creep.
-- That an earlier run's stills do get removed, and that other pictures with such names don't. A still
-  that you've copied or written on can count as the notebook's, so give it another kind of name.
+- That an earlier run's untouched stills do get removed, and that files you've made, copied, renamed
+  or changed don't.
 - That two runs in one folder take turns.
 - That a rival's name takes that rival's pool, even with spaces around it or invisible marks in it.
 - Which habit a loser blames most or next most, which excuse goes with it, and the forecast.

@@ -13,8 +13,10 @@ import ./weather { NightNumber }
 // The one way to remove a file is `remove_still`, which takes only a still's name.
 claim never uses files except [
   files.read,
+  io.File.add,
   io.lock,
   io.make_folders,
+  io.open_to_write,
   io.save,
   io.save_with,
   stills.remove_still,
@@ -73,6 +75,7 @@ fn run(options: Options) {
   // No file is saved or removed until the lock has been taken.
   claim before io.save(_, _, _) { io.lock returned _ }
   claim before io.save_with(_, _, _) { io.lock returned _ }
+  claim before io.File.add(_, _) { io.lock returned _ }
   claim before io.remove(_, _) { io.lock returned _ }
 
   folder: Path = options.folder?.path() else "notebook"
@@ -80,7 +83,7 @@ fn run(options: Options) {
 
   // Runs that share a folder take turns, or it would end up with pages from both seasons.
   _lock = io.lock("{folder}/")
-  stills.make_room(folder)
+  album = stills.make_room(folder)
   var season = Season.new(options.seed, options.lineup())
   filmed = min(options.nights, film.most_nights)
   left_out = options.nights - filmed
@@ -94,12 +97,12 @@ fn run(options: Options) {
       if nights_before == left_out { poster = shots.still(reel.frames - 1) }
       if nights_before >= left_out { add(shots.playing(nights_before - left_out)) }
 
-      stills.save(folder, page.number, shots, options.stride)
+      album.save_night(page.number, shots, options.stride)
     }
 
     Console.print(standings.text(season.tallies))
     closing_page = film.shoot_closing_page(season.tallies)
-    stills.save_closing_page(folder, closing_page)
+    album.save_closing_page(closing_page)
     add(closing_page.playing(filmed))
     add(reel.projector(filmed, poster))
     add(film.closing)

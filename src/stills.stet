@@ -1,56 +1,91 @@
 // Single frames, saved as pictures of their own.
 import io
+import xxh
 import ./notebook/film
 import ./notebook/reel { Reel }
 
 pub type Stride = Int where it >= 1
 
+// This file has a line for each still that the last run saved, with its name and its checksum.
+// That's how the next run tells them from whatever the user has made, renamed or changed.
+const receipts_name = ".ice-before-sunrise-stills"
+
+// A folder that has been cleared for a new season's stills.
+pub type Album { folder: Path, receipts: io.File }
+
 // Saves every `stride`th frame of a night, and its finished page.
-pub fn save(folder: Path, night: Int, shots: Reel, stride: Stride) {
+pub fn Album.save_night(self, night: Int, shots: Reel, stride: Stride) {
   for frame in 0..reel.frames {
     if frame % stride == 0 {
       name = "frame-{night.zero_pad(2)}-{frame.zero_pad(3)}.svg"
-      io.save("{folder}/frames/{name}", film.still(shots, frame), durable: false)
+      @save("{@folder}/frames", name, film.still(shots, frame))
     }
   }
 
-  io.save("{folder}/dawn-{night}.svg", film.still(shots, reel.frames - 1), durable: false)
+  @save(@folder, "dawn-{night}.svg", film.still(shots, reel.frames - 1))
 }
 
-pub fn save_closing_page(folder: Path, shots: Reel) {
-  io.save("{folder}/season.svg", film.still(shots, 0), durable: false)
+pub fn Album.save_closing_page(self, shots: Reel) {
+  @save(@folder, "season.svg", film.still(shots, 0))
+}
+
+// The receipt comes first, so that a run that's stopped leaves no still without one.
+fn Album.save(self, folder: Path, name: Str, svg: Str) {
+  @receipts.add("{name} {xxh.xxh64(svg)}\n")
+  io.save("{folder}/{name}", svg, durable: false)
 }
 
 // An earlier run's stills would otherwise pass for part of this season.
-pub fn make_room(folder: Path) {
+pub fn make_room(folder: Path) -> Album {
   frames: Path = "{folder}/frames"
+  receipts: Path = "{folder}/{receipts_name}"
   io.make_folders(frames)
-  remove_numbered(folder, "dawn-", 1)
-  remove_numbered(frames, "frame-", 2)
+  checksums = read_receipts(receipts)
+  remove_numbered(folder, "dawn-", 1, checksums)
+  remove_numbered(frames, "frame-", 2, checksums)
+  io.save(receipts, "", durable: false)
+  Album { folder, receipts: io.open_to_write(receipts, create: false) }
 }
 
-fn remove_numbered(folder: Path, prefix: Str, count: Int) {
+// A damaged line vouches for nothing, so its still stays.
+fn read_receipts(file: Path) -> Map<Text, u64> {
+  saved = io.read(file) catch io.Error { reason: :missing, .. } { return Map() }
+  var checksums = Map<Text, u64>()
+  for line in saved.utf8_lossy().lines() {
+    (name, digits) = line.cut(' ')
+    if digits?.to_u64() is some(checksum) { checksums[name] = checksum }
+  }
+
+  checksums
+}
+
+fn remove_numbered(folder: Path, prefix: Str, count: Int, checksums: Map<Text, u64>) {
   proved require prefix == "dawn-" or prefix == "frame-"
 
   for entry in io.list(folder) {
+    as_saved = checksums.get(entry.name) else continue
     if entry.stat.kind == :file and is_numbered(entry.name, prefix, count) {
-      remove_still(folder, entry.name)
+      remove_still(folder, entry.name, as_saved)
     }
   }
 }
 
-// A picture of the user's own may have such a name too, and is left alone.
-fn remove_still(folder: Path, name: Str) {
+// A still that has been changed since it was saved is the user's, and is left alone.
+fn remove_still(folder: Path, name: Str, as_saved: u64) {
   proved require is_still(name, "dawn-") or is_still(name, "frame-")
 
-  claim before io.remove(removed, _) { is_from_notebook(removed) returned true }
+  claim before io.remove(removed, _) {
+    any checksum_of(checked) returned found { checked == removed and found == as_saved }
+  }
 
   file: Path = "{folder}/{name}"
-  if is_from_notebook(file) { io.remove(file, durable: false) }
+  if checksum_of(file) == as_saved { io.remove(file, durable: false) }
 }
 
-fn is_from_notebook(file: Path) -> Bool {
-  io.open(file).read_exact(0, film.letterhead.size) == film.letterhead.bytes
+fn checksum_of(file: Path) -> u64 {
+  var hash = xxh.Xxh64.new()
+  io.open(file).read_with(chunk => hash.add(chunk))
+  hash.digest()
 }
 
 // There's nothing but digits and dashes between the prefix and .svg.

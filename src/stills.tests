@@ -22,7 +22,7 @@ test "making room keeps every file that the notebook didn't draw" (
   names = names_like_stills(night, frame)
   for name in names { Fs.files[name] = copy theirs.bytes }
 
-  make_room("out")
+  _ = make_room("out")
   for name in names { expect Fs.files.get(name) == theirs.bytes }
 }
 
@@ -30,8 +30,8 @@ test "making room keeps every file that the notebook didn't draw" (
 fn save_season(folder: Path, nights: Int, words: Str) {
   var shots = Reel.new()
   shots.show("<text>{words}</text>")
-  make_room(folder)
-  for night in 1..=nights { save(folder, night, shots, 270) }
+  album = make_room(folder)
+  for night in 1..=nights { album.save_night(night, shots, 270) }
 }
 
 const places: List<Text> = [
@@ -88,7 +88,7 @@ test "whatever the user has done, making room removes just the stills that are a
   for step in steps { meddle(step) }
   found = copy Fs.files
 
-  make_room("out")
+  _ = make_room("out")
   for name, bytes in found {
     if name.starts_with("out/") and name.ends_with(".svg") {
       is_untouched = saved.get(name) == bytes

@@ -45,8 +45,7 @@ pub fn shoot_closing_page(tallies: [Tally]) -> Reel {
   film
 }
 
-// The first lines of every file, by which a later run knows it for the notebook's.
-pub const letterhead: Text = """
+const letterhead: Text = """
   <svg xmlns='http://www.w3.org/2000/svg' viewBox='0 0 {page_width} {page_height}' fill='none' stroke-linecap='round' stroke-linejoin='round'>
   <title>Ice Before Sunrise</title>
 
