@@ -61,3 +61,9 @@ PYTHON
 
 # A name that's nearly as long as an argument can be.
 "$PROGRAM" long -n 1 --every 270 --keeper "$(python3 -c 'print("ab cd " * 20000)')" > /dev/null
+
+# A run that fails partway leaves the earlier film, but not the earlier season's result.
+if (trap '' XFSZ; ulimit -f 4000; "$PROGRAM" again -n 12 --keeper Ada > /dev/null 2>&1); then exit 1; fi
+grep -q Ada again/dawn-1.svg
+test ! -e again/season.svg
+cmp notebook/film.svg again/film.svg
