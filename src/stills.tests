@@ -32,6 +32,7 @@ fn save_season(folder: Path, nights: Int, words: Str) {
   shots.show("<text>{words}</text>")
   album = make_room(folder)
   for night in 1..=nights { album.save_night(night, shots, 270) }
+  album.save_closing_page(shots)
 }
 
 const places: List<Text> = [
@@ -43,9 +44,11 @@ const places: List<Text> = [
   "frames/frame-01-001.svg",
   "frames/frame-03-000.svg",
   "frames/dawn-1.svg",
+  "season.svg",
+  "frames/season.svg",
 ]
 
-type Pick = Int where 0 <= it < 8  // One of the places.
+type Pick = Int where 0 <= it < 10  // One of the places.
 
 type Meddling =
   | copy_to(Pick, Pick)
@@ -95,4 +98,20 @@ test "whatever the user has done, making room removes just the stills that are a
       expect if is_untouched { not Fs.files.has(name) } else { Fs.files.get(name) == bytes }
     }
   }
+}
+
+fn is_on_disk(words: Str) -> Bool { Fs.files.any((_, bytes) => bytes.contains(words)) }
+
+test "wherever a run stops, it leaves one season's stills, and the next run clears them" {
+  save_season("out", 2, "Old season")
+  changes = each(0..=80)
+  Fs.failing_changes = [Fs.changes_tried + changes]
+  var has_finished = true
+  save_season("out", 1, "New season") catch _ { has_finished = false }
+  expect has_finished or changes < 80  // Or there are more places to stop.
+  expect not (is_on_disk("Old season") and is_on_disk("New season"))
+
+  Fs.failing_changes = []
+  _ = make_room("out")
+  expect not Fs.files.any((name, _) => name.ends_with(".svg"))
 }
