@@ -78,5 +78,6 @@
 - A word that the notebook's alphabet can't spell is set in one of the viewer's fonts.
 - A run removes only stills that the last run in that folder saved. So a page that's brought from
   another notebook stays, even under its own name.
-- A run that's stopped leaves the earlier film, beside whatever pages it has saved of the new season.
+- The earlier stills, with `season.svg`, are cleared before any new page is saved. A run that's stopped
+  leaves the earlier film, beside whatever pages it has saved of the new season.
 - A run waits while another is saving in the same folder, and then replaces its notebook.

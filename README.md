@@ -80,8 +80,9 @@ flooder who has no other idea left experiments with it. Either way, they then ke
   One excuse's figure is only tested: the share of the sky that a wall hides.
 - An excuse's words quote its figure, and no other number.
 - The running log has who was first to each milestone that anyone reached, in order of time.
-- A run picks a file to remove only if its name is `dawn-` or `frame-`, then digits and dashes, then
-  `.svg`. That doesn't cover the files that it saves over.
+- A run picks a file to remove only if its name is `season.svg`, or is `dawn-` or `frame-`, then digits
+  and dashes, then `.svg`. It removes it only after finding the checksum that's listed for that name.
+  Working out checksums and keeping the list are only tested. Files that it saves over aren't covered.
 
 Apart from an excuse's figure, nothing is proved of how those facts are worded, printed or drawn.
 
@@ -109,6 +110,7 @@ Apart from an excuse's figure, nothing is proved of how those facts are worded, 
 - That ice does start at the specks and creep.
 - That an earlier run's untouched stills do get removed, and that files you've made, copied, renamed
   or changed don't.
+- That a run that stops partway leaves none of those untouched stills beside its own.
 - That two runs in one folder take turns.
 - That a rival's name takes that rival's pool, even with spaces around it or invisible marks in it.
 - Which habit a loser blames most or next most, which excuse goes with it, and the forecast.

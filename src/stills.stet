@@ -6,6 +6,8 @@ import ./notebook/reel { Reel }
 
 pub type Stride = Int where it >= 1
 
+const closing_name = "season.svg"
+
 // This file has a line for each still that the last run saved, with its name and its checksum.
 // That's how the next run tells them from whatever the user has made, renamed or changed.
 const receipts_name = ".ice-before-sunrise-stills"
@@ -26,7 +28,7 @@ pub fn Album.save_night(self, night: Int, shots: Reel, stride: Stride) {
 }
 
 pub fn Album.save_closing_page(self, shots: Reel) {
-  @save(@folder, "season.svg", film.still(shots, 0))
+  @save(@folder, closing_name, film.still(shots, 0))
 }
 
 // The receipt comes first, so that a run that's stopped leaves no still without one.
@@ -41,8 +43,16 @@ pub fn make_room(folder: Path) -> Album {
   receipts: Path = "{folder}/{receipts_name}"
   io.make_folders(frames)
   checksums = read_receipts(receipts)
-  remove_numbered(folder, "dawn-", 1, checksums)
-  remove_numbered(frames, "frame-", 2, checksums)
+  for entry in io.list(folder) {
+    if entry.name == closing_name or is_numbered(entry.name, "dawn-", 1) {
+      remove_still(folder, entry, checksums)
+    }
+  }
+
+  for entry in io.list(frames) {
+    if is_numbered(entry.name, "frame-", 2) { remove_still(frames, entry, checksums) }
+  }
+
   io.save(receipts, "", durable: false)
   Album { folder, receipts: io.open_to_write(receipts, create: false) }
 }
@@ -59,27 +69,21 @@ fn read_receipts(file: Path) -> Map<Text, u64> {
   checksums
 }
 
-fn remove_numbered(folder: Path, prefix: Str, count: Int, checksums: Map<Text, u64>) {
-  proved require prefix == "dawn-" or prefix == "frame-"
-
-  for entry in io.list(folder) {
-    as_saved = checksums.get(entry.name) else continue
-    if entry.stat.kind == :file and is_numbered(entry.name, prefix, count) {
-      remove_still(folder, entry.name, as_saved)
-    }
-  }
-}
-
-// A still that has been changed since it was saved is the user's, and is left alone.
-fn remove_still(folder: Path, name: Str, as_saved: u64) {
-  proved require is_still(name, "dawn-") or is_still(name, "frame-")
+// A file that isn't just as it was saved, under this name, is the user's and is left alone.
+fn remove_still(folder: Path, entry: io.Entry, checksums: Map<Text, u64>) {
+  proved require entry.name == "season.svg"
+    or is_still(entry.name, "dawn-")
+    or is_still(entry.name, "frame-")
 
   claim before io.remove(removed, _) {
-    any checksum_of(checked) returned found { checked == removed and found == as_saved }
+    any checksum_of(checked) returned found {
+      checked == removed and checksums.get(entry.name) == found
+    }
   }
 
-  file: Path = "{folder}/{name}"
-  if checksum_of(file) == as_saved { io.remove(file, durable: false) }
+  as_saved = checksums.get(entry.name) else return
+  file: Path = "{folder}/{entry.name}"
+  if entry.stat.kind == :file and checksum_of(file) == as_saved { io.remove(file, durable: false) }
 }
 
 fn checksum_of(file: Path) -> u64 {
