@@ -10,7 +10,8 @@ test "$(grep -c '^Night' printed)" = 4
 
 # Every frame, of a keeper at the limits whose name looks like markup.
 "$PROGRAM" odd -n 1 --every 1 --keeper "<b>&'Zoë\" ]]> بی بی" --layer 1 --rest 870 --wall 0 > /dev/null
-test "$(ls odd/frames | wc -l)" = 270
+test "$(ls odd/frames | wc -l)" = $((270 + 150))
+cmp odd/season.svg odd/frames/frame-02-149.svg
 
 # Too many nights for the film, which leaves out the first two.
 "$PROGRAM" twelve -n 12 --every 100 > /dev/null
