@@ -120,6 +120,24 @@ test "the film has the last ten nights at most, and every night is printed and s
   })
 }
 
+test "every Nth frame of each page is saved, for as long as the film runs" with scenarios {
+  (nights, stride) = (each(1, 2), each(50, 149, 1000))
+  with_tool(() => {
+    expect run_command("out -n {nights} --every {stride}").exit_code == 0
+    length = nights * 270 + 150
+    expect read_file("out/film.svg") is some(saved)
+      and saved.contains("film.end' dur='{length}00ms'")
+    for at in 0..length + 270 {
+      (page, frame) = (at / 270 + 1, at % 270)
+      still = read_file("out/frames/frame-{page.zero_pad(2)}-{frame.zero_pad(3)}.svg")
+      expect (still is not none) == (at < length and frame % stride == 0)
+      if still is not none and page > nights { expect still == read_file("out/season.svg") }
+    }
+
+    expect read_file("out/dawn-{nights + 1}.svg") is none
+  })
+}
+
 test "the closing page has the printed result, and is saved over any season.svg" with scenarios {
   with_tool(() => {
     write_file("out/season.svg", "mine")
