@@ -17,7 +17,8 @@ that you name:
 - `dawn-1.svg` and so on are the finished pages.
 - `season.svg` is the closing page: the running totals, how far each was behind the leader, who won
   each night, and the champions.
-- `frames/` has every 15th frame as a still. `--every 1` saves them all, for 10 frames a second.
+- `frames/` has every 15th frame as a still. `--every 1` saves them all, for 10 frames a second. The
+  closing page's frames are numbered as the night after the last.
 
 A run saves over any files with those names, even if you've changed them. It clears away the earlier
 run's other stills, but only those that are just as that run saved them, under the same names. It

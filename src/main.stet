@@ -102,7 +102,7 @@ fn run(options: Options) {
 
     Console.print(standings.text(season.tallies))
     closing_page = film.shoot_closing_page(season.tallies)
-    album.save_closing_page(closing_page)
+    album.save_closing_page(options.nights, closing_page, options.stride)
     add(closing_page.playing(filmed))
     add(reel.projector(filmed, poster))
     add(film.closing)

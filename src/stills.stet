@@ -17,18 +17,23 @@ pub type Album { folder: Path, receipts: io.File }
 
 // Saves every `stride`th frame of a night, and its finished page.
 pub fn Album.save_night(self, night: Int, shots: Reel, stride: Stride) {
-  for frame in 0..reel.frames {
-    if frame % stride == 0 {
-      name = "frame-{night.zero_pad(2)}-{frame.zero_pad(3)}.svg"
-      @save("{@folder}/frames", name, film.still(shots, frame))
-    }
-  }
-
+  @save_frames(night, shots, reel.frames, stride)
   @save(@folder, "dawn-{night}.svg", film.still(shots, reel.frames - 1))
 }
 
-pub fn Album.save_closing_page(self, shots: Reel) {
+// Its frames are numbered as the night after the last.
+pub fn Album.save_closing_page(self, nights: Int, shots: Reel, stride: Stride) {
+  @save_frames(nights + 1, shots, reel.closing_frames, stride)
   @save(@folder, closing_name, film.still(shots, 0))
+}
+
+fn Album.save_frames(self, page: Int, shots: Reel, length: Int, stride: Stride) {
+  for frame in 0..length {
+    if frame % stride == 0 {
+      name = "frame-{page.zero_pad(2)}-{frame.zero_pad(3)}.svg"
+      @save("{@folder}/frames", name, film.still(shots, frame))
+    }
+  }
 }
 
 // The receipt comes first, so that a run that's stopped leaves no still without one.

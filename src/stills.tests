@@ -32,7 +32,7 @@ fn save_season(folder: Path, nights: Int, words: Str) {
   shots.show("<text>{words}</text>")
   album = make_room(folder)
   for night in 1..=nights { album.save_night(night, shots, 270) }
-  album.save_closing_page(shots)
+  album.save_closing_page(nights, shots, 270)
 }
 
 const places: List<Text> = [
