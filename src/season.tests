@@ -218,3 +218,45 @@ test "keeping a habit changes no harvest, and is noted just where it stops a the
     == (would_steal and has_choice)
   expect season.keepers[1].habits.differs(habits, kept) == (would_steal and not has_choice)
 }
+
+// Reads each note of a season, and compares it with what the keeper does on the next night. Returns
+// how often a kept habit was lost.
+fn check_losses(seed: Int, entrant: Keeper, nights: Int) -> Int {
+  var season = Season.new(seed, lineup_with(entrant)), losses = 0
+  for _ in 0..nights {
+    page = season.play_night()
+    for at, note in notes(page) {
+      (keeper, next) = (page.night.runs[at].keeper, season.keepers[at].habits)
+      if keeper.kept is some(kept) and next.differs(keeper.habits, kept) {
+        expect note.count("Can't keep my") == 1 and not note.contains("Keeping my")
+        rest = note.cut_text(" Can't keep my {keeper.habits.describe(kept)}. ").1
+          else panic("wrong habit")
+        expect rest.trim_prefix("Fine. ").cut('.').0.ends_with(" {next.describe(kept)}")
+        losses += 1
+      } else {
+        expect not note.contains("Can't keep")
+      }
+    }
+  }
+
+  losses
+}
+
+test "a note says that a habit can't be kept just when it goes, and then what replaces it" (
+  seed: Int,
+  habits: Habits,
+  kept: Habit,
+) {
+  set_time_limit(120s)
+  _ = check_losses(seed, Keeper { name: "Ada", habits, kept }, 15)
+}
+
+test "so it does of each of the four habits, over a long season" {
+  ada = Keeper {
+    name: "Ada",
+    habits: Habits { layer: 3, rest: 60, wall: 6, bed: :clay },
+    kept: each(Habit.all),
+  }
+
+  expect check_losses(1, ada, 25) > 0
+}
