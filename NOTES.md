@@ -1,16 +1,6 @@
 # Notes
 
 ## Open questions about the spec
-- **May a loser steal nothing, to keep a habit?** If the kept habit is all that differs from the
-  winner's, there's no other to steal. Rule 5 and the spec have every loser copy one, so they give
-  up the kept habit, with an ordinary note. From then on they keep the one that replaced it.
-  This is common: `--keeper Ada --wall 6 --keep wall` loses the wall at the third dawn. Of 2,000
-  entrants, half of them flooders, 24% lost the kept habit within 4 nights and 66% within 10. If
-  rule 5 let that loser steal nothing, no theft would ever take it.
-- **May two keepers work alike, to keep a habit?** Rivals can block every idea that spares both the
-  kept habit and the one just stolen. Rule 7 says no, so the experiment then changes the kept habit.
-  It's rare, and only happens to a flooder. See night 4 of
-  `--seed 89 --keeper Golnar --layer 15 --rest 120 --wall 4 --bed straw --keep layer`.
 - **When is "dawn"?** A wall can only hold off the sun if the sun gets a turn. So the sun rises at
   06:00 and the harvests are weighed at 08:30.
 - **Does the user's keeper get a fifth pool?** The spec has four pools, so no: they take a rival's.
@@ -28,7 +18,8 @@
    habits, and the leftmost winner changes nothing.
 6. Every note in the margin reports something that really happened. Each theft and experiment in it
    is among the keeper's habits the next night, and no other habit changes. It says "Keeping my" only
-   of a habit that the keeper still has the next night.
+   of a habit that the keeper still has the next night. It says "Can't keep my" just when that dawn
+   takes the keeper's kept habit, and then never says "Keeping my" too.
 7. From night 2 on, no two keepers start a night working alike. They work alike if all four habits
    match, or if both flood and only their rests differ.
 8. Each total is exactly the sum of the kilos that the keeper's scales showed. The champions are just
@@ -64,6 +55,7 @@
   they go round again without sparing it.
 - "Keeping my 6 m wall." comes after any grudge and before the excuse, and only where a theft was
   passed over. It's left out if that dawn's experiment changes the habit after all.
+- "Can't keep my 6 m wall." comes just before the sentence of the theft or experiment that takes it.
 - A card underlines the kept habit in the keeper's ink, all night.
 - A card shows a theft in the victim's ink and an experiment in the keeper's own. It marks the rest as
   unused if the keeper floods that night. Its total takes in the harvest once the scales have settled.

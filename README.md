@@ -51,7 +51,8 @@ Their experiments pass over it too. Rivals may still steal it from them. Their c
 **The contest's rules come first, so a kept habit can still go.** Every loser has to copy something,
 so if it's all that differs from the winner's, your keeper takes the winner's. That's common, as the
 keepers grow alike: above, it happens at the third dawn. And no two keepers may work alike, so a
-flooder who has no other idea left experiments with it. Either way, they then keep the new one.
+flooder who has no other idea left experiments with it. Either way, they write
+"Can't keep my 6 m wall." and then keep the new one.
 
 ## How sure is it?
 
@@ -73,6 +74,8 @@ flooder who has no other idea left experiments with it. Either way, they then ke
 - A kept habit can be lost in only two ways. A theft can replace it, if it's all that differed from
   the winner's. An experiment can, if the keeper floods or has just stolen a flood.
 - A keeper decides to write "Keeping my" only of their kept habit, and still has it the next night.
+- A keeper decides to write "Can't keep my" just when that dawn changes their kept habit, and then
+  never "Keeping my" too.
 - Each total is the sum of that keeper's harvests, and so is each running total up to its night. The
   champions are just those with the heaviest total above zero. The result has every keeper, heaviest
   first, with ties from left to right.
@@ -92,6 +95,7 @@ Apart from an excuse's figure, nothing is proved of how those facts are worded, 
 - Who experiments, and which idea they pick, against a plain model and twelve whole seasons. That
   includes a flooder's giving up a kept habit only when no other idea is left.
 - That a keeper who passes over a theft, and still has the habit, does write "Keeping my".
+- That "Can't keep my" does get written, with the lost habit, just before what replaces it.
 - The count of nights won.
 - The rest of the wording, each line in the terminal, and that the options reach the season.
 - The words on the page. Tests read the handwriting back from its ink, and check the heading, the

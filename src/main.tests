@@ -152,8 +152,9 @@ test "the closing page has the printed result, and is saved over any season.svg"
 }
 
 test "the margin of each saved dawn has the notes that were printed for it" with scenarios {
+  options = each("--seed 7 --wall 0", "--layer 1 --rest 0 --wall 6 --keep wall")
   with_tool(() => {
-    printed = run_command("out -n 2 --every 270 --seed 7 --keeper Ada --wall 0").stdout.lines()
+    printed = run_command("out -n 2 --every 270 --keeper Ada {options}").stdout.lines()
     for night in 0..2 {
       notes = List.filled_by(4, lane => {
         name = printed[10 * night + 2 * lane + 1][11..].cut(':').0

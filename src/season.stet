@@ -97,6 +97,16 @@ pub fn Season.play_night(edit self) -> Page {
     }
   }
 
+  // "Can't keep my 6 m wall." is said just when the kept habit goes, and never with "Keeping my".
+  claim every at, mine in old @keepers {
+    lost = giving_up(mine, result.verdicts[at], result.experiments[at])
+    if mine.kept is some(habit) and @keepers[at].habits.differs(mine.habits, habit) {
+      lost == habit and keeping(result.verdicts[at], result.experiments[at]) is none
+    } else {
+      lost is none
+    }
+  }
+
   // One of four keepers loses their kept habit only if it's all that differed from the winner's, or
   // to an experiment that they make while flooding.
   claim every at, mine in old @keepers {
@@ -176,10 +186,36 @@ fn keeping(given: Verdict, tried: Experiment?) -> Habit? {
   if theft.passed_over == tried?.idea.habit { none } else { theft.passed_over }
 }
 
+// The habit that a note says "Can't keep my" of.
+fn giving_up(keeper: Keeper, given: Verdict, tried: Experiment?) -> Habit? {
+  kept = try keeper.kept
+  is_stolen = given is :lost(theft) and theft.habit == kept
+  if is_stolen or tried?.idea.habit == kept { kept } else { none }
+}
+
 // A keeper's whole note in the margin.
 pub fn Page.note(self, at: Size) -> Text {
-  note = @verdicts[at].note(@night, at, keeping(@verdicts[at], @experiments[at]))
-  if @experiments[at] is some(made) { "{note} Experiment: {made.words()}." } else { note }
+  given = @verdicts[at]
+  var note = given.remarks(@night, at, keeping(given, @experiments[at]))
+  if given is :lost(theft) {
+    note.add(@announce(at, theft.habit, theft.words(@night, at)))
+  }
+
+  if @experiments[at] is some(made) {
+    note.add(@announce(at, made.idea.habit, "Experiment: {made.words()}."))
+  }
+
+  note
+}
+
+// What a note gains when a habit is replaced: the sentence that says how, after any regret.
+fn Page.announce(self, at: Size, habit: Habit, sentence: Str) -> Text {
+  keeper = @night.runs[at].keeper
+  if giving_up(keeper, @verdicts[at], @experiments[at]) == habit {
+    " Can't keep my {keeper.habits.describe(habit)}. {sentence}"
+  } else {
+    " {sentence}"
+  }
 }
 
 // The page as it's printed in a terminal, with the winner's harvest in parentheses.

@@ -183,7 +183,7 @@ test "a loser whose kept habit is all that differs still copies it, and doesn't 
   ada = Keeper { name: "Ada", habits: Habits { ..rivals[1].habits, wall: 6 }, kept: :wall }
   var season = Season.new(1, lineup_with(ada))
   expect season.play_night().note(3)
-    == "39 kg short. My wall hid 21% of the sky. Stealing Shirin's 4 m wall. Experiment: straw bed."
+    == "39 kg short. My wall hid 21% of the sky. Can't keep my 6 m wall. Stealing Shirin's 4 m wall. Experiment: straw bed."
   expect season.keepers[3] == Keeper { ..ada, habits: Habits { ..rivals[1].habits, bed: :straw } }
 }
 
@@ -196,7 +196,7 @@ test "a note doesn't say that a habit is kept if that dawn's experiment has to c
   expect Season.new(6, [rivals[1], twin, ada]).play_night().note(2)
     == "16 kg short. Keeping my 15 mm flood. {opening} Experiment: straw bed."
   expect Season.new(6, [rivals[1], twin, ada, blocker]).play_night().note(2)
-    == "16 kg short. {opening} Experiment: 14 mm layers."
+    == "16 kg short. {opening} Can't keep my 15 mm flood. Experiment: 14 mm layers."
 }
 
 // This reads the printed words, and compares them with the same first night without a kept habit.

@@ -115,8 +115,8 @@ pub fn Verdict.next_habits(self, night: Night, at: Size) -> Habits {
   }
 }
 
-// The note in the margin, up to any experiment. A winner's last words show temper, not facts.
-pub fn Verdict.note(self, night: Night, at: Size, keeping: Habit?) -> Text {
+// The note in the margin, up to any theft or experiment. A winner's gloat is temper, not fact.
+pub fn Verdict.remarks(self, night: Night, at: Size, keeping: Habit?) -> Text {
   match self {
     :won(lead) => "Won by {lead} kg. {gloats[(at + lead) % gloats.size]}"
     :tied => "Dead heat at {night.runs[at].kilos} kg. Hm."
@@ -133,10 +133,15 @@ pub fn Verdict.note(self, night: Night, at: Size, keeping: Habit?) -> Text {
       }
 
       if theft.excuse is some(excuse) { note.add(" {excuse.words()}") }
-      verb = verbs[at % verbs.size]
-      "{note} {verb} {winner.name}'s {winner.habits.describe(theft.habit)}."
+      note
     }
   }
+}
+
+// The sentence in which keeper `at` owns up to it.
+pub fn Theft.words(self, night: Night, at: Size) -> Text {
+  winner = night.runs[@victim].keeper
+  "{verbs[at % verbs.size]} {winner.name}'s {winner.habits.describe(@habit)}."
 }
 
 const gloats: List<Text> = [

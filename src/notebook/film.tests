@@ -57,7 +57,9 @@ test "a season's notes touch neither each other, the log nor the page's edge" {
 test "nor do notes that all have a grudge, an excuse and an experiment, whatever the name" {
   name = each("Jo", "Golnar", "Peggy Guggenheim the Younger", "gy ".repeat(60), "W".repeat(90))
   passed_over: Habit? = each(none, :layer)  // This adds "Keeping my 1 mm layers."
-  var season = Season.new(1, lineup_with(Keeper { name, habits: rivals[1].habits }))
+  kept: Habit? = if passed_over is none { each(none, :rest) } else { none }  // "Can't keep my".
+  keepers = lineup_with(Keeper { name, habits: rivals[1].habits })
+  var season = Season.new(1, keepers.map(keeper => Keeper { ..keeper, kept }))
   page = season.play_night()
   for habit in Habit.all {
     for excuse in [blame.Excuse.ground_gave(149), :never_froze(1457), :straw_drank(9)] {
