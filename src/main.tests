@@ -45,18 +45,19 @@ test "a keeper with a rival's name takes that rival's pool" with scenarios {
   })
 }
 
-test "a keeper that can't be is refused" with scenarios {
-  arguments = each(
-    "--wall 3",
-    "--keeper A --wall 7",
-    "--keeper A --layer 0",
-    "--keeper A --rest 871",
-    "--keeper A --bed mud",
-    "--keeper=",
+test "a keeper that can't be is refused, with the option that's at fault" with scenarios {
+  (arguments, option) = each(
+    ("--wall 3", "--keeper"),
+    ("--keeper Ada --wall 7", "--wall"),
+    ("--keeper A --layer 0", "--layer"),
+    ("--keeper A --rest 871", "--rest"),
+    ("--keeper A --bed mud", "--bed"),
+    ("--keeper=", "--keeper"),
+    ("--keeper ' \u{200b}'", "--keeper"),
   )
   with_tool(() => {
     ran = run_command(arguments)
-    expect ran.exit_code == 2 and ran.stdout == ""
+    expect ran.exit_code == 2 and ran.stdout == "" and ran.stderr.contains(option)
   })
 }
 
@@ -169,9 +170,10 @@ test "the margin of each saved dawn has the notes that were printed for it" with
 
 test "a folder that can't be made is reported" with scenarios {
   with_tool(() => {
-    write_file("taken", "")
-    ran = run_command("taken")
+    write_file("taken", "mine\n")
+    ran = run_command("taken -n 1")
     expect ran.exit_code == 1 and ran.stderr.starts_with("ice-before-sunrise: \"taken\"")
+    expect ran.stdout == "" and read_file("taken") == "mine\n"
   })
 }
 

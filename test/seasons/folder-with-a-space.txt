@@ -1,0 +1,18 @@
+'my season' -n 1 --every 1000
+Night 1: clear and still
+   555 kg  Bahram: 15 mm flood, 90 min rests, 2 m wall, clay bed
+             47 kg short. 938 L just lying there, wet. Taking Shirin's 1 mm layers.
+  (602 kg) Shirin: 1 mm layers, nonstop rounds, 4 m wall, clay bed
+             Won by 29 kg. Obviously.
+   573 kg  Kaveh: 5 mm layers, 240 min rests, 6 m wall, clay bed
+             29 kg short. My wall hid 21% of the sky. Fine. Copying Shirin's 4 m wall.
+   464 kg  Golnar: 2 mm layers, 120 min rests, 1 m wall, straw bed
+             138 kg short. Morning melted 155 kg. Stealing Shirin's 4 m wall.
+
+The season
+  (602 kg) Shirin: won 1 of 1
+   573 kg  Kaveh: won 0 of 1
+   555 kg  Bahram: won 0 of 1
+   464 kg  Golnar: won 0 of 1
+
+Open my season/film.svg in a browser to watch.
