@@ -5,8 +5,8 @@ import ./habits { Bed, Habit, Habits, Layer, Rest, Wall }
 import ./keeper { Keeper, as_seen, lineup_with, name_from, rivals }
 import ./notebook/film
 import ./notebook/reel
+import ./printout
 import ./season { Season }
-import ./standings
 import ./stills { Stride }
 import ./weather { NightNumber }
 
@@ -92,7 +92,7 @@ fn run(options: Options) {
     var poster: Html = ""
     for nights_before in 0..options.nights {
       page = season.play_night()
-      Console.print(page.text())
+      Console.print(printout.of_night(page))
       shots = film.shoot(page)
       if nights_before == left_out { poster = shots.still(reel.frames - 1) }
       if nights_before >= left_out { add(shots.playing(nights_before - left_out)) }
@@ -100,7 +100,7 @@ fn run(options: Options) {
       album.save_night(page.number, shots, options.stride)
     }
 
-    Console.print(standings.text(season.tallies))
+    Console.print(printout.of_result(season.tallies))
     closing_page = film.shoot_closing_page(season.tallies)
     album.save_closing_page(options.nights, closing_page, options.stride)
     add(closing_page.playing(filmed))

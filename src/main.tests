@@ -17,11 +17,11 @@ test "each night is printed" with scenarios {
 test "the seed chooses the season that's printed, and is 1 unless it's given" with scenarios {
   (option, seed) = each(("", 1), ("--seed 7", 7), ("--seed=-9223372036854775808", Int.min_value()))
   var season = Season.new(seed, rivals), other = Season.new(2, rivals)
-  first = season.play_night().text()
-  expect first != other.play_night().text()
+  first = printout.of_night(season.play_night())
+  expect first != printout.of_night(other.play_night())
   with_tool(() => {
     expect run_command("-n 1 --every 270 {option}").stdout
-      == "{first}\n{standings.text(season.tallies)}\nOpen notebook/film.svg in a browser to watch.\n"
+      == "{first}\n{printout.of_result(season.tallies)}\nOpen notebook/film.svg in a browser to watch.\n"
   })
 }
 

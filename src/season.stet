@@ -3,7 +3,7 @@ import ./experiment { Contender, Experiment, Idea }
 import ./habits { Habit, are_alike, count_differences }
 import ./keeper { Keeper }
 import ./night { Night }
-import ./standings { Harvest, Tally, printed_weight }
+import ./standings { Harvest, Tally }
 import ./verdict { Verdict, judge }
 import ./weather { NightNumber, forecast }
 
@@ -216,17 +216,4 @@ fn Page.announce(self, at: Size, habit: Habit, sentence: Str) -> Text {
   } else {
     " {sentence}"
   }
-}
-
-// The page as it's printed in a terminal, with the winner's harvest in parentheses.
-pub fn Page.text(self) -> Text {
-  var text = "Night {@number}: {@night.weather.kind.title}\n"
-  for at, run in @night.runs {
-    weight = printed_weight(run.kilos, @night.has_won(at))
-    habits = Habit.all.map(habit => run.keeper.habits.describe(habit)).join(", ")
-    text.add("{weight} {run.keeper.name}: {habits}\n")
-    text.add("             {@note(at)}\n")
-  }
-
-  text
 }

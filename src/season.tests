@@ -1,6 +1,7 @@
 import ./blame
 import ./habits { Habits }
 import ./keeper { lineup_with, rivals }
+import ./printout
 import ./weather { Conditions, Weather }
 
 fn notes(page: Page) -> List<Text> { List.filled_by(page.verdicts.size, at => page.note(at)) }
@@ -92,7 +93,7 @@ test "every printed line is about its own keeper, and only the heaviest are in p
   var earlier: List<Text> = ["", "", "", ""], printed = ""
   for _ in 0..7 {
     page = season.play_night()
-    lines = page.text().lines()
+    lines = printout.of_night(page).lines()
     expect lines.size == 9
     kilos = page.night.runs.map(run => run.kilos)
     [.., second, top] = kilos.sorted() else panic("no rivals")
@@ -118,7 +119,7 @@ test "every printed line is about its own keeper, and only the heaviest are in p
     }
 
     earlier = notes(page)
-    printed.add(page.text())
+    printed.add(printout.of_night(page))
   }
 
   expect ["Won by", "Beaten with MY", "Experiment"].all(words => printed.contains(words))
@@ -138,7 +139,8 @@ test "a night without ice has no parentheses, and no thefts" {
     totals_at_dusk: [0, 0, 0, 0],
   }
 
-  expect not page.text().contains("(") and page.text().count("Not a kilo, for anyone.") == 4
+  expect not printout.of_night(page).contains("(")
+    and printout.of_night(page).count("Not a kilo, for anyone.") == 4
   for at, given in page.verdicts {
     expect given.next_habits(page.night, at) == rivals[at].habits
   }
@@ -176,7 +178,8 @@ test "a loser passes over the kept habit, says so, and steals the next with its 
 
 test "a kept habit that wasn't blamed goes unmentioned" {
   var season = Season.new(1, lineup_with(Keeper { ..rivals[2], kept: each(:layer, :rest, :bed) }))
-  expect season.play_night().text() == Season.new(1, rivals).play_night().text()
+  expect printout.of_night(season.play_night())
+    == printout.of_night(Season.new(1, rivals).play_night())
 }
 
 test "a loser whose kept habit is all that differs still copies it, and doesn't say it's kept" {

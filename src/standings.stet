@@ -55,21 +55,3 @@ pub fn rank(tallies: [Tally]) -> List<Standing> {
 
   standings.sorted_by(standing => (-standing.total, standing.lane))
 }
-
-// The result as it's printed in a terminal.
-pub fn text(tallies: [Tally]) -> Text {
-  var lines = "The season\n"
-  for standing in rank(tallies) {
-    tally = tallies[standing.lane]
-    weight = printed_weight(standing.total, standing.is_champion)
-    lines.add("{weight} {tally.name}: {tally.wins_in_words()}\n")
-  }
-
-  lines
-}
-
-// In a terminal, parentheses stand for the red circle.
-pub fn printed_weight(kilos: Int, is_circled: Bool) -> Text {
-  weight = if is_circled { "({kilos} kg)" } else { "{kilos} kg " }
-  weight.pad_start(10)
-}

@@ -1,3 +1,5 @@
+import ./printout
+
 // Each row is a night's harvests, from left to right.
 fn tallies_of(nights: [[Size; 4]]) -> List<Tally> {
   List.filled_by(4, lane => Tally {
@@ -10,13 +12,14 @@ fn tallies_of(nights: [[Size; 4]]) -> List<Tally> {
 }
 
 test "the heaviest total makes the champion, however many nights another won" {
-  expect text(tallies_of([[9, 10, 0, 1], [9, 10, 0, 10], [1200, 10, 0, 1]])).lines() == [
-    "The season",
-    " (1218 kg) Bahram: won 1 of 3",
-    "    30 kg  Shirin: won 2 of 3",
-    "    12 kg  Golnar: won 1 of 3",
-    "     0 kg  Kaveh: won 0 of 3",
-  ]
+  expect printout.of_result(tallies_of([[9, 10, 0, 1], [9, 10, 0, 10], [1200, 10, 0, 1]])).lines()
+    == [
+      "The season",
+      " (1218 kg) Bahram: won 1 of 3",
+      "    30 kg  Shirin: won 2 of 3",
+      "    12 kg  Golnar: won 1 of 3",
+      "     0 kg  Kaveh: won 0 of 3",
+    ]
 }
 
 test "tied keepers are all champions, and ties go from left to right" {
@@ -26,5 +29,5 @@ test "tied keepers are all champions, and ties go from left to right" {
 }
 
 test "without a kilo there's no champion" {
-  expect not text(tallies_of([[0, 0, 0, 0]])).contains("(")
+  expect not printout.of_result(tallies_of([[0, 0, 0, 0]])).contains("(")
 }
