@@ -1,6 +1,7 @@
 // The season as it's printed in a terminal.
 import ./habits { Habit }
-import ./season { Page }
+import ./margin_note
+import ./page { Page }
 import ./standings { Tally, rank }
 
 pub fn of_night(page: Page) -> Text {
@@ -9,7 +10,7 @@ pub fn of_night(page: Page) -> Text {
     weight = printed_weight(run.kilos, page.night.has_won(at))
     habits = Habit.all.map(habit => run.keeper.habits.describe(habit)).join(", ")
     text.add("{weight} {run.keeper.name}: {habits}\n")
-    text.add("             {page.note(at)}\n")
+    text.add("             {margin_note.words(page, at)}\n")
   }
 
   text

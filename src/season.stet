@@ -2,19 +2,12 @@
 import ./experiment { Contender, Experiment, Idea }
 import ./habits { Habit, are_alike, count_differences }
 import ./keeper { Keeper }
+import ./margin_note
 import ./night { Night }
+import ./page { Page }
 import ./standings { Harvest, Tally }
 import ./verdict { Verdict, judge }
 import ./weather { NightNumber, forecast }
-
-// All that one page of the notebook records. Each list has an item for each run.
-pub data Page {
-  number: NightNumber,
-  night: Night,
-  verdicts: List<Verdict>,
-  experiments: List<Experiment?>,
-  totals_at_dusk: List<Int>,
-}
 
 pub type Season {
   seed: Int,
@@ -89,21 +82,14 @@ pub fn Season.play_night(edit self) -> Page {
     }
   }
 
-  // "Keeping my 6 m wall." is said only of a kept habit, which is the same the next night.
-  claim every at, given in result.verdicts {
-    if keeping(given, result.experiments[at]) is some(habit) {
-      (old @keepers)[at].kept == habit
-        and not @keepers[at].habits.differs((old @keepers)[at].habits, habit)
-    }
-  }
-
-  // "Can't keep my 6 m wall." is said just when the kept habit goes, and never with "Keeping my".
+  // "Can't keep my 6 m wall." is said just when the kept habit goes, and "Keeping my 6 m wall."
+  // only when it stays.
   claim every at, mine in old @keepers {
-    lost = giving_up(mine, result.verdicts[at], result.experiments[at])
-    if mine.kept is some(habit) and @keepers[at].habits.differs(mine.habits, habit) {
-      lost == habit and keeping(result.verdicts[at], result.experiments[at]) is none
-    } else {
-      lost is none
+    is_lost = mine.kept is some(habit) and @keepers[at].habits.differs(mine.habits, habit)
+    match margin_note.kept_remark(result, at) {
+      some(:cant_keep(habit)) => mine.kept == habit and is_lost
+      some(:keeping(habit)) => mine.kept == habit and not is_lost
+      none => not is_lost
     }
   }
 
@@ -177,43 +163,4 @@ spec fn is_carried_out(
       not after.habits.differs(before[theft.victim].habits, theft.habit)
     })
     and if tried is some(made) { after.habits == made.habits }
-}
-
-// The habit that a note says "Keeping my" of. That isn't said if an experiment changes it after
-// all.
-fn keeping(given: Verdict, tried: Experiment?) -> Habit? {
-  :lost(theft) = given else return none
-  if theft.passed_over == tried?.idea.habit { none } else { theft.passed_over }
-}
-
-// The habit that a note says "Can't keep my" of.
-fn giving_up(keeper: Keeper, given: Verdict, tried: Experiment?) -> Habit? {
-  kept = try keeper.kept
-  is_stolen = given is :lost(theft) and theft.habit == kept
-  if is_stolen or tried?.idea.habit == kept { kept } else { none }
-}
-
-// A keeper's whole note in the margin.
-pub fn Page.note(self, at: Size) -> Text {
-  given = @verdicts[at]
-  var note = given.remarks(@night, at, keeping(given, @experiments[at]))
-  if given is :lost(theft) {
-    note.add(@announce(at, theft.habit, theft.words(@night, at)))
-  }
-
-  if @experiments[at] is some(made) {
-    note.add(@announce(at, made.idea.habit, "Experiment: {made.words()}."))
-  }
-
-  note
-}
-
-// What a note gains when a habit is replaced: the sentence that says how, after any regret.
-fn Page.announce(self, at: Size, habit: Habit, sentence: Str) -> Text {
-  keeper = @night.runs[at].keeper
-  if giving_up(keeper, @verdicts[at], @experiments[at]) == habit {
-    " Can't keep my {keeper.habits.describe(habit)}. {sentence}"
-  } else {
-    " {sentence}"
-  }
 }

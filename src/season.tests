@@ -4,7 +4,9 @@ import ./keeper { lineup_with, rivals }
 import ./printout
 import ./weather { Conditions, Weather }
 
-fn notes(page: Page) -> List<Text> { List.filled_by(page.verdicts.size, at => page.note(at)) }
+fn notes(page: Page) -> List<Text> {
+  List.filled_by(page.verdicts.size, at => margin_note.words(page, at))
+}
 
 // A note without any experiment, and the habits that a keeper changed without one.
 fn before_experiment(note: Str, had: Habits, has: Habits) -> (Text, List<Habit>) {
@@ -165,13 +167,14 @@ test "over a long season, no two keepers start a later night working alike" {
 test "a twin who keeps their wall tries something else, and goes on keeping it" {
   twin = Keeper { ..rivals[1], name: "Twin", kept: :wall }
   var season = Season.new(1, [rivals[1], twin])
-  expect season.play_night().note(1) == "Dead heat at 602 kg. Hm. Experiment: straw bed."
+  expect margin_note.words(season.play_night(), 1)
+    == "Dead heat at 602 kg. Hm. Experiment: straw bed."
   expect season.keepers[1] == Keeper { ..twin, habits: Habits { ..twin.habits, bed: :straw } }
 }
 
 test "a loser passes over the kept habit, says so, and steals the next with its own excuse" {
   var season = Season.new(1, lineup_with(Keeper { ..rivals[2], kept: :wall }))
-  expect season.play_night().note(2)
+  expect margin_note.words(season.play_night(), 2)
     == "29 kg short. Keeping my 6 m wall. 923 L just lying there, wet. Fine. Copying Shirin's 1 mm layers."
   expect season.keepers[2].habits == Habits { ..rivals[2].habits, layer: 1 }
 }
@@ -185,7 +188,7 @@ test "a kept habit that wasn't blamed goes unmentioned" {
 test "a loser whose kept habit is all that differs still copies it, and doesn't say it's kept" {
   ada = Keeper { name: "Ada", habits: Habits { ..rivals[1].habits, wall: 6 }, kept: :wall }
   var season = Season.new(1, lineup_with(ada))
-  expect season.play_night().note(3)
+  expect margin_note.words(season.play_night(), 3)
     == "39 kg short. My wall hid 21% of the sky. Can't keep my 6 m wall. Stealing Shirin's 4 m wall. Experiment: straw bed."
   expect season.keepers[3] == Keeper { ..ada, habits: Habits { ..rivals[1].habits, bed: :straw } }
 }
@@ -196,9 +199,9 @@ test "a note doesn't say that a habit is kept if that dawn's experiment has to c
   twin = Keeper { name: "Twin", habits: flood }
   blocker = Keeper { name: "Blocker", habits: Habits { ..flood, bed: :straw } }
   opening = "Morning melted 48 kg. Fine. Copying Shirin's 4 m wall."
-  expect Season.new(6, [rivals[1], twin, ada]).play_night().note(2)
+  expect margin_note.words(Season.new(6, [rivals[1], twin, ada]).play_night(), 2)
     == "16 kg short. Keeping my 15 mm flood. {opening} Experiment: straw bed."
-  expect Season.new(6, [rivals[1], twin, ada, blocker]).play_night().note(2)
+  expect margin_note.words(Season.new(6, [rivals[1], twin, ada, blocker]).play_night(), 2)
     == "16 kg short. {opening} Can't keep my 15 mm flood. Experiment: 14 mm layers."
 }
 
@@ -213,11 +216,11 @@ test "keeping a habit changes no harvest, and is noted just where it stops a the
   var season = Season.new(seed, [rivals[1], Keeper { name: "Ada", habits, kept }])
   (usual, page) = (plain.play_night(), season.play_night())
   expect page.night.runs.map(run => run.kilos) == usual.night.runs.map(run => run.kilos)
-  expect page.note(0) == usual.note(0)
+  expect margin_note.words(page, 0) == margin_note.words(usual, 0)
 
-  would_steal = usual.note(1).contains("Shirin's {rivals[1].habits.describe(kept)}.")
+  would_steal = margin_note.words(usual, 1).contains("Shirin's {rivals[1].habits.describe(kept)}.")
   has_choice = habits.copying(rivals[1].habits, kept) != rivals[1].habits
-  expect page.note(1).contains("Keeping my {habits.describe(kept)}.")
+  expect margin_note.words(page, 1).contains("Keeping my {habits.describe(kept)}.")
     == (would_steal and has_choice)
   expect season.keepers[1].habits.differs(habits, kept) == (would_steal and not has_choice)
 }

@@ -1,4 +1,4 @@
-// What the weighing means for each keeper, and the note that they leave in the margin.
+// What the weighing means for each keeper. These are the facts behind their note.
 import ./blame { Excuse }
 import ./habits { Habit, Habits, count_differences }
 import ./night { Night }
@@ -114,42 +114,3 @@ pub fn Verdict.next_habits(self, night: Night, at: Size) -> Habits {
     mine
   }
 }
-
-// The note in the margin, up to any theft or experiment. A winner's gloat is temper, not fact.
-pub fn Verdict.remarks(self, night: Night, at: Size, keeping: Habit?) -> Text {
-  match self {
-    :won(lead) => "Won by {lead} kg. {gloats[(at + lead) % gloats.size]}"
-    :tied => "Dead heat at {night.runs[at].kilos} kg. Hm."
-    :no_ice => "Not a kilo, for anyone."
-    :lost(theft) => {
-      winner = night.runs[theft.victim].keeper
-      var note = "{theft.kilos_short} kg short."
-      if theft.grudge is some(habit) {
-        note.add(" Beaten with MY {winner.habits.describe(habit)}!")
-      }
-
-      if keeping is some(habit) {
-        note.add(" Keeping my {night.runs[at].keeper.habits.describe(habit)}.")
-      }
-
-      if theft.excuse is some(excuse) { note.add(" {excuse.words()}") }
-      note
-    }
-  }
-}
-
-// The sentence in which keeper `at` owns up to it.
-pub fn Theft.words(self, night: Night, at: Size) -> Text {
-  winner = night.runs[@victim].keeper
-  "{verbs[at % verbs.size]} {winner.name}'s {winner.habits.describe(@habit)}."
-}
-
-const gloats: List<Text> = [
-  "Obviously.",
-  "Eyes on your own pools.",
-  "Do take notes.",
-  "Next.",
-  "Tea, anyone?",
-]
-
-const verbs: List<Text> = ["Taking", "Borrowing", "Fine. Copying", "Stealing"]

@@ -2,7 +2,8 @@
 import markup
 import random
 import /src/habits { Habit }
-import /src/season { Page }
+import /src/margin_note
+import /src/page { Page }
 import ./cards { habit_hand, habit_line, habit_words }
 import ./figures
 import ./hand { Hand }
@@ -98,7 +99,7 @@ fn draw_note(edit film: Reel, page: Page, lane: Int) {
   film.show(hand.write(name, corner, 270.0), start)
   film.show(pen.stroke(underline, hand.ink, 1.0), start)
 
-  note = page.note(lane)
+  note = margin_note.words(page, lane)
   words = hand.paragraph(note, corner.moved(8.0, 2.0), 272.0, note_height)
   for at, word in words {
     film.show(word, start + 1 + at * (frames_per_note - 1) / words.size)

@@ -19,7 +19,7 @@ test "the last frame has each weight and note, and circles only the heaviest" {
       is_heaviest = page.night.runs.all(other => other.kilos <= run.kilos)
       expect last.contains("winner of pool {lane + 1}") == is_heaviest
       expect last.contains(scale(lane, run.kilos).text()) and last.contains("'{run.kilos} kg'")
-      note: Html = "<g aria-label='{page.note(lane)}'/>"
+      note: Html = "<g aria-label='{margin_note.words(page, lane)}'/>"
       expect last.contains(note.text())
     }
   }
@@ -44,7 +44,7 @@ test "under each name is that keeper's own note, in their own ink" {
     margin = reading.words(art).filter(word => word.at.x > margin_left)
     var whole = List<Text>()
     for lane, run in page.night.runs {
-      signed = "{run.keeper.name} {page.note(lane)}"
+      signed = "{run.keeper.name} {margin_note.words(page, lane)}"
       own = margin.filter(word => word.color == ink_of(lane).color)
       expect own.map(word => word.text).join(" ") == signed
       whole.push(signed)
@@ -66,8 +66,8 @@ test "each habit that changes is struck out, with the new one in the winner's in
         strikes = red.count(line => reading.is_inside(line[0], row, 20.0, 15.0))
         if next[lane].habits.differs(run.keeper.habits, habit) {
           expect beside.map(word => word.text).join(" ") == next[lane].habits.describe(habit)
-          is_own_idea =
-            page.note(lane).ends_with(" Experiment: {next[lane].habits.describe(habit)}.")
+          is_own_idea = margin_note.words(page, lane)
+            .ends_with(" Experiment: {next[lane].habits.describe(habit)}.")
           ink = ink_of(if is_own_idea { lane } else { winner })
           expect beside.all(word => word.color == ink.color) and strikes == 1
         } else {

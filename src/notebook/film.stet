@@ -3,7 +3,7 @@ import markup
 import /src/clock
 import /src/diary
 import /src/night { Night }
-import /src/season { Page }
+import /src/page { Page }
 import /src/standings { Tally }
 import /src/weather { degrees }
 import ./cards
