@@ -1,13 +1,13 @@
 // The contest from night to night.
-import ./experiment { Contender, Experiment, Idea }
+import ./experiment { Contender, Idea }
 import ./habits { Habit, are_alike, count_differences }
 import ./keeper { Keeper }
-import ./margin_note
+import ./margin_note { KeptRemark }
 import ./night { Night }
 import ./page { Page }
 import ./standings { Harvest, Tally }
 import ./verdict { Verdict, judge }
-import ./weather { NightNumber, forecast }
+import ./weather { forecast }
 
 pub type Season {
   seed: Int,
@@ -49,67 +49,37 @@ pub fn Season.new(seed: Int, take keepers: List<Keeper>) -> Season {
 }
 
 pub fn Season.play_night(edit self) -> Page {
+  // The keepers work the seed's next night, just as the last dawn left them.
   claim result.number == @nights_played == old @nights_played + 1 and @seed == old @seed
   claim identical(result.night.weather, forecast(@seed, result.number))
-  claim result.night.runs.size == (old @keepers).size == result.verdicts.size == @keepers.size
+  claim result.night.runs.size == (old @keepers).size == @keepers.size
   claim every at, keeper in old @keepers { result.night.runs[at].keeper == keeper }
+
+  // Each gets a true verdict, which is remembered for the next dawn's grudges.
+  claim result.verdicts.size == @keepers.size and @last_verdicts == result.verdicts
   claim every at, given in result.verdicts {
     verdict.is_true(given, result.night, at, old @last_verdicts)
+      and is_grudge_fair(given, old @keepers, at)
   }
 
-  claim @last_verdicts == result.verdicts
-
-  // Each theft and experiment that's noted is carried out, and nothing else about anyone changes.
+  // Only thefts and experiments change them, and the leftmost winner makes neither.
   claim result.experiments.size == @keepers.size
-  claim every at, given in result.verdicts {
-    is_carried_out(given, result.experiments[at], old @keepers, at, @keepers[at])
+  claim every at, after in @keepers { is_carried_out(result, at, after) }
+  claim every at, after in @keepers {
+    count_differences((old @keepers)[at].habits, after.habits) == changes_due(result, at)
   }
 
-  // Whatever the notes say, being beaten changes one habit, and an experiment changes another.
-  claim every at, mine in result.night.runs {
-    is_beaten = any other in result.night.runs { other.kilos > mine.kilos }
-    count_differences(mine.keeper.habits, @keepers[at].habits)
-      == (if is_beaten { 1 } else { 0 }) + (if result.experiments[at] is none { 0 } else { 1 })
-  }
-
-  // The leftmost winner changes nothing.
   claim if result.night.leftmost_winner() is some(at) { @keepers[at] == (old @keepers)[at] }
 
-  // "Beaten with MY 4 m wall!" is said only by a keeper whose own wall is the same as the winner's.
-  claim every at, given in result.verdicts {
-    if given is :lost(theft) and theft.grudge is some(habit) {
-      share(old @keepers, at, theft.victim, habit)
-    }
+  // Among four keepers, a kept habit goes only if the rules force it. The note says when it does.
+  claim every at, before in old @keepers {
+    lost = kept_habit_lost(before, @keepers[at])
+    is_true_remark(margin_note.kept_remark(result, at), before, lost)
+      and if @keepers.size <= 4 and lost is some(habit) { is_loss_forced(result, at, habit) }
   }
-
-  // "Can't keep my 6 m wall." is said just when the kept habit goes, and "Keeping my 6 m wall."
-  // only when it stays.
-  claim every at, mine in old @keepers {
-    is_lost = mine.kept is some(habit) and @keepers[at].habits.differs(mine.habits, habit)
-    match margin_note.kept_remark(result, at) {
-      some(:cant_keep(habit)) => mine.kept == habit and is_lost
-      some(:keeping(habit)) => mine.kept == habit and not is_lost
-      none => not is_lost
-    }
-  }
-
-  // One of four keepers loses their kept habit only if it's all that differed from the winner's, or
-  // to an experiment that they make while flooding.
-  claim every at, mine in old @keepers {
-    if @keepers.size <= 4
-        and mine.kept is some(habit)
-        and @keepers[at].habits.differs(mine.habits, habit) {
-      if result.verdicts[at] is :lost(theft) and theft.habit == habit {
-        count_differences(mine.habits, (old @keepers)[theft.victim].habits) == 1
-      } else {
-        result.verdicts[at].next_habits(result.night, at).layer == 15
-      }
-    }
-  }
-
-  claim result.totals_at_dusk == (old @tallies).map(tally => tally.total())
 
   // Each tally gains what its keeper's scales showed, and a win if that was circled.
+  claim result.totals_at_dusk == (old @tallies).map(tally => tally.total())
   claim every at, tally in @tallies {
     earlier = (old @tallies)[at]
     tonight = Harvest { kilos: result.night.runs[at].kilos, has_won: result.night.has_won(at) }
@@ -145,22 +115,56 @@ pub fn Season.play_night(edit self) -> Page {
   Page { number, night, verdicts, experiments, totals_at_dusk }
 }
 
-spec fn is_carried_out(
-  given: Verdict,
-  tried: Experiment?,
-  before: [Keeper],
-  at: Size,
-  after: Keeper,
-) -> Bool {
-  after.name == before[at].name
-    and after.kept == before[at].kept
+// "Beaten with MY 4 m wall!" is said only by a keeper whose own wall is the same as the winner's.
+spec fn is_grudge_fair(given: Verdict, keepers: [Keeper], at: Size) -> Bool {
+  if given is :lost(theft) and theft.grudge is some(habit) {
+    share(keepers, at, theft.victim, habit)
+  }
+}
+
+// The theft and the experiment that are noted have happened, and nothing else has changed.
+spec fn is_carried_out(page: Page, at: Size, after: Keeper) -> Bool {
+  before = page.night.runs[at].keeper
+  (given, tried) = (page.verdicts[at], page.experiments[at])
+  after.name == before.name
+    and after.kept == before.kept
     and every habit: Habit {
       is_stolen = given is :lost(theft) and theft.habit == habit
       is_tried = tried is some(made) and made.idea.habit == habit
-      after.habits.differs(before[at].habits, habit) == (is_stolen or is_tried)
+      after.habits.differs(before.habits, habit) == (is_stolen or is_tried)
     }
     and (if given is :lost(theft) {
-      not after.habits.differs(before[theft.victim].habits, theft.habit)
+      not after.habits.differs(page.night.runs[theft.victim].keeper.habits, theft.habit)
     })
     and if tried is some(made) { after.habits == made.habits }
+}
+
+// Whatever the notes say, being beaten changes one habit, and an experiment changes another.
+spec fn changes_due(page: Page, at: Size) -> Int {
+  is_beaten = any other in page.night.runs { other.kilos > page.night.runs[at].kilos }
+  (if is_beaten { 1 } else { 0 }) + (if page.experiments[at] is none { 0 } else { 1 })
+}
+
+spec fn kept_habit_lost(before: Keeper, after: Keeper) -> Habit? {
+  kept = try before.kept
+  if after.habits.differs(before.habits, kept) { kept } else { none }
+}
+
+// "Can't keep my" is said just when the kept habit goes, and "Keeping my" only when it stays.
+spec fn is_true_remark(remark: KeptRemark?, keeper: Keeper, lost: Habit?) -> Bool {
+  match remark {
+    some(:cant_keep(habit)) => lost == habit
+    some(:keeping(habit)) => lost is none and keeper.kept == habit
+    none => lost is none
+  }
+}
+
+// The habit was all that differed from the winner's, or else went to a flooder's experiment.
+spec fn is_loss_forced(page: Page, at: Size, habit: Habit) -> Bool {
+  runs = page.night.runs
+  if page.verdicts[at] is :lost(theft) and theft.habit == habit {
+    count_differences(runs[at].keeper.habits, runs[theft.victim].keeper.habits) == 1
+  } else {
+    page.verdicts[at].next_habits(page.night, at).layer == 15
+  }
 }
