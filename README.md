@@ -128,6 +128,6 @@ It isn't proved that a run never stops on a failed check.
 ## The code
 
 In `src/`, a `cell` keeps the books, `physics` says what flows, and a `pool` lives through a `night`.
-Then `blame`, `verdict` and `diary` write the margin, `experiment` keeps the keepers apart, `season`
+Then `blame`, `verdict` and `running_log` write the margin, `experiment` keeps the keepers apart, `season`
 carries out their changes, and `standings` adds up the result.
 `notebook/` only draws, and its `reading.tests` reads a drawing back for the tests.

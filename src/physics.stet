@@ -2,7 +2,7 @@
 // the cell books whatever it's given, so no slip here can unbalance it.
 import ./cell { Cell, Exchange, gram_of_water, vapor_joules }
 import ./clock
-import ./habits { Habits, Wall }
+import ./habits { Bed, Habits, Wall }
 import ./weather { Conditions }
 
 const step_seconds = F64(clock.step_minutes * 60)
@@ -11,12 +11,12 @@ const sunlight_absorbed = 0.9
 const psychrometric = 0.62  // Hectopascals of vapor that carry as much heat as a degree of air.
 
 // Straw keeps the ground's warmth out, and drinks.
-table ground_watts_per_degree(bed: habits.Bed) -> F64 {
+table ground_watts_per_degree(bed: Bed) -> F64 {
   :clay  => 3.0
   :straw => 1.0
 }
 
-table grams_soaking(bed: habits.Bed) -> Int {
+table grams_soaking(bed: Bed) -> Int {
   :clay  => 0
   :straw => 35
 }
@@ -34,9 +34,9 @@ pub fn sunlit(wall: Wall, row: Int, sun: F64) -> F64 {
   (F64(row + 1) - shadow).clamp(0.0, 1.0)
 }
 
-pub fn exchange(cell: Cell, row: Int, keeper: Habits, now: Conditions) -> Exchange {
+pub fn exchange(cell: Cell, row: Int, habits: Habits, now: Conditions) -> Exchange {
   surface = cell.celsius()
-  seen = sky_seen(keeper.wall, row)
+  seen = sky_seen(habits.wall, row)
   sky_glow = (0.70 + 0.25 * now.cloud) * glow(now.air)
 
   // The wall is as warm as the air, and breaks the wind.
@@ -51,10 +51,10 @@ pub fn exchange(cell: Cell, row: Int, keeper: Habits, now: Conditions) -> Exchan
   Exchange {
     to_sky: joules(seen * emissivity * (glow(surface) - sky_glow)),
     from_air: joules(air_watts_per_degree * (now.air - surface) + from_wall),
-    from_ground: joules(ground_watts_per_degree(keeper.bed) * (now.ground - surface)),
-    from_sun: joules(sunlight(now) * sunlit(keeper.wall, row, now.sun) * sunlight_absorbed),
+    from_ground: joules(ground_watts_per_degree(habits.bed) * (now.ground - surface)),
+    from_sun: joules(sunlight(now) * sunlit(habits.wall, row, now.sun) * sunlight_absorbed),
     evaporating: joules(vapor_watts) / vapor_joules,
-    soaking: grams_soaking(keeper.bed),
+    soaking: grams_soaking(habits.bed),
   }
 }
 

@@ -67,7 +67,7 @@ spec fn is_never_too_cold(cells: [Cell]) -> Bool {
 }
 
 // The pool at dusk, and after each step of the night.
-pub fn live_through(weather: Weather, keeper: Habits) -> List<Pool> {
+pub fn live_through(weather: Weather, habits: Habits) -> List<Pool> {
   claim result.size == weather.steps.size + 1
   claim result[0].jar == 1_500_000 and every cell in result[0].cells { cell.poured == 0 }
 
@@ -82,10 +82,10 @@ pub fn live_through(weather: Weather, keeper: Habits) -> List<Pool> {
   var history: List<Pool> = [pool]
   for step, now in weather.steps {
     invariant history.size == step + 1 and history[step] == pool
-    invariant pool.jar == 1_500_000 - 10_000 * keeper.mm_before(step)
+    invariant pool.jar == 1_500_000 - 10_000 * habits.mm_before(step)
 
-    if keeper.pour_at(step) is some(pour) { pool.pour(pour) }
-    pool.exchange(keeper, now, specks)
+    if habits.pour_at(step) is some(pour) { pool.pour(pour) }
+    pool.exchange(habits, now, specks)
     history.push(pool)
   }
 
@@ -116,7 +116,7 @@ fn Pool.pour(edit self, pour: Pour) {
   }
 }
 
-fn Pool.exchange(edit self, keeper: Habits, now: Conditions, specks: [Speck]) {
+fn Pool.exchange(edit self, habits: Habits, now: Conditions, specks: [Speck]) {
   claim stays_liquid(old @cells, @cells, specks)
   claim is_never_too_cold(@cells)
 
@@ -126,7 +126,7 @@ fn Pool.exchange(edit self, keeper: Habits, now: Conditions, specks: [Speck]) {
   // Found first, so that ice creeps at most one cell in a step, in any direction.
   seeded = List.filled_by(@cells.size, at => has_seed(@cells, at, specks[at]))
   for at in 0..@cells.size {
-    flow = physics.exchange(@cells[at], at / columns, keeper, now)
+    flow = physics.exchange(@cells[at], at / columns, habits, now)
     @cells[at].exchange(flow, seeded[at])
 
     // Thin water can cool by a degree in a step, which may take it past its speck's threshold.

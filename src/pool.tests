@@ -2,8 +2,8 @@ import ./clock
 
 const steady = Habits { layer: 2, rest: 30, wall: 4, bed: :clay }
 
-fn harvest(night: Int, keeper: Habits) -> Int {
-  live_through(weather.forecast(1, night), keeper)[clock.steps].ice()
+fn harvest(night: Int, habits: Habits) -> Int {
+  live_through(weather.forecast(1, night), habits)[clock.steps].ice()
 }
 
 fn frozen_cells(pool: Pool) -> Int { pool.cells.count(each => each.ice > 0) }
@@ -11,9 +11,9 @@ fn frozen_cells(pool: Pool) -> Int { pool.cells.count(each => each.ice > 0) }
 test "any keeper gets through any night, within the temperatures that a desert sees" (
   seed: Int,
   night: weather.NightNumber,
-  keeper: Habits,
+  habits: Habits,
 ) {
-  history = live_through(weather.forecast(seed, night), keeper)
+  history = live_through(weather.forecast(seed, night), habits)
   expect history.size == clock.steps + 1
   for pool in history { expect pool.cells.all(each => -20.0 < each.celsius() < 40.0) }
 }
@@ -27,8 +27,8 @@ test "ice creeps out from a few specks, with the air above freezing" {
 }
 
 test "on a bitter night, water supercools past -4 °C, but never past -5 °C" {
-  keeper = Habits { layer: each(1, 2, 15), rest: 0, wall: 0, bed: :straw }
-  wet = live_through(weather.forecast(1, 4), keeper)
+  habits = Habits { layer: each(1, 2, 15), rest: 0, wall: 0, bed: :straw }
+  wet = live_through(weather.forecast(1, 4), habits)
     .flat_map(pool => pool.cells.filter(each => each.water > 0))
   coldest = wet.min_by(each => each.celsius()) else panic("no water")
   expect -5.0 < coldest.celsius() < -4.0

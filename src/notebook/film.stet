@@ -1,15 +1,15 @@
 // Turns a page of the season into a reel, and reels into SVG files.
 import markup
 import /src/clock
-import /src/diary
 import /src/night { Night }
 import /src/page { Page }
+import /src/running_log
 import /src/standings { Tally }
 import /src/weather { degrees }
 import ./cards
+import ./closing_page
 import ./dawn
 import ./figures
-import ./finale
 import ./hand { Hand }
 import ./layout { margin_left, page_height, page_width, square, weighing }
 import ./pen { point }
@@ -34,14 +34,14 @@ pub fn shoot(page: Page) -> Reel {
     cards.draw_total(edit film, lane, page.totals_at_dusk[lane], run.kilos)
   }
 
-  draw_diary(edit film, page.night)
+  draw_running_log(edit film, page.night)
   dawn.draw(edit film, page)
   film
 }
 
 pub fn shoot_closing_page(tallies: [Tally]) -> Reel {
   var film = Reel.new()
-  film.show(Html.join([title(), finale.draw(tallies)]), 0, reel.closing_frames)
+  film.show(Html.join([title(), closing_page.draw(tallies)]), 0, reel.closing_frames)
   film
 }
 
@@ -100,8 +100,8 @@ fn draw_heading(edit film: Reel, page: Page) {
   })
 }
 
-fn draw_diary(edit film: Reel, night: Night) {
-  for row, entry in diary.entries(night) {
+fn draw_running_log(edit film: Reel, night: Night) {
+  for row, entry in running_log.entries(night) {
     corner = point(margin_left + 20.0, 78.0 + 60.0 * F64(row))
     words = Hand {}.paragraph(entry.words(night), corner, 280.0, 44.0)
     film.show(Html.join(words), entry.step)

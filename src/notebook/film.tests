@@ -17,7 +17,7 @@ fn page_of(night: Int) -> Page {
 test "an entry of the log appears just when the page's clock reaches its time" {
   page = page_of(each(1, 2, 4))
   film = shoot(page)
-  entries = diary.entries(page.night)
+  entries = running_log.entries(page.night)
   expect entries.size >= 4
   for frame in entries.flat_map(entry => [entry.step - 1, entry.step][..]) + [0, reel.frames - 1] {
     words = reading.words(still(film, frame))
@@ -37,7 +37,7 @@ test "an entry of the log appears just when the page's clock reaches its time" {
 // The log and the four notes lie one below another, with clear paper between and around them.
 fn check_margin(page: Page) {
   var film = Reel.new()
-  draw_diary(edit film, page.night)
+  draw_running_log(edit film, page.night)
   dawn.draw(edit film, page)
   art = film.still(reel.frames - 1).xml()
   var above = 0.0
@@ -232,8 +232,8 @@ test "sunlight is drawn on just the rows that the sun is warming" {
 
 test "no sun is drawn on a pool before the log's first sun" {
   page = page_of(1)
-  first =
-    diary.entries(page.night).first_where(entry => entry.milestone == :sunlit) else panic("no sun")
+  first = running_log.entries(page.night).first_where(entry => entry.milestone == :sunlit)
+    else panic("no sun")
   glare = reading.patches(still(shoot(page), first.step - 1), :sun)
   expect not glare.any(patch => patch.width == pool_size)
 }
