@@ -5,6 +5,9 @@ pub const steps = 145
 pub const sunrise = 120  // The step at 06:00.
 const dusk_minutes = 18 * 60
 
+// The step that begins once this many are done. The last has none after it, and so goes on.
+pub fn step_after(done: Int) -> Int { min(done, steps - 1) }
+
 // The time on the clock after this many steps.
 pub fn time_after(step: Int) -> Text {
   minutes = dusk_minutes + step * step_minutes

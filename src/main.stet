@@ -5,6 +5,7 @@ import ./habits { Bed, Habit, Habits, Layer, Rest, Wall }
 import ./keeper { Keeper, as_seen, lineup_with, name_from, rivals }
 import ./notebook/film
 import ./notebook/reel
+import ./notebook/timeline { night_frames }
 import ./printout
 import ./season { Season }
 import ./stills { Stride }
@@ -94,7 +95,7 @@ fn run(options: Options) {
       page = season.play_night()
       Console.print(printout.of_night(page))
       shots = film.shoot(page)
-      if nights_before == left_out { poster = shots.still(reel.frames - 1) }
+      if nights_before == left_out { poster = shots.still(night_frames - 1) }
       if nights_before >= left_out { add(shots.playing(nights_before - left_out)) }
 
       album.save_night(page.number, shots, options.stride)

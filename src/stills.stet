@@ -3,6 +3,7 @@ import io
 import xxh
 import ./notebook/film
 import ./notebook/reel { Reel }
+import ./notebook/timeline { closing_page_frames, night_frames }
 
 pub type Stride = Int where it >= 1
 
@@ -17,13 +18,13 @@ pub type Album { folder: Path, receipts: io.File }
 
 // Saves every `stride`th frame of a night, and its finished page.
 pub fn Album.save_night(self, night: Int, shots: Reel, stride: Stride) {
-  @save_frames(night, shots, reel.frames, stride)
-  @save(@folder, "dawn-{night}.svg", film.still(shots, reel.frames - 1))
+  @save_frames(night, shots, night_frames, stride)
+  @save(@folder, "dawn-{night}.svg", film.still(shots, night_frames - 1))
 }
 
 // Its frames are numbered as the night after the last.
 pub fn Album.save_closing_page(self, nights: Int, shots: Reel, stride: Stride) {
-  @save_frames(nights + 1, shots, reel.closing_frames, stride)
+  @save_frames(nights + 1, shots, closing_page_frames, stride)
   @save(@folder, closing_name, film.still(shots, 0))
 }
 

@@ -19,8 +19,8 @@ pub data Conditions { air: F64, ground: F64, cloud: F64, wind: F64, sun: F64 }
 // `dust` seeds where the specks fall that start the ice.
 pub data Weather { kind: Kind, dust: u64, steps: List<Conditions> } where steps.size == clock.steps
 
-// The conditions that a frame shows. They hold still from the last step on.
-pub fn Weather.after(self, step: Size) -> Conditions { @steps[min(step, clock.steps - 1)] }
+// The conditions once this many steps are done.
+pub fn Weather.after(self, done: Size) -> Conditions { @steps[clock.step_after(done)] }
 
 pub type NightNumber = Int where it >= 1
 

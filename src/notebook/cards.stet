@@ -5,10 +5,11 @@ import /src/habits { Habit, Habits }
 import /src/night { Run }
 import /src/pool { Pool, ration_grams }
 import ./hand { Hand }
-import ./layout { hand_of, ink_of, pool_corner, pool_size, settled, weighing }
+import ./layout { hand_of, ink_of, pool_corner, pool_size }
 import ./pen { Ink, Point, point }
 import ./reel { Reel }
 import ./ticks
+import ./timeline { night_frames, settled, steps_done, weighing }
 
 const name_y = 680.0
 const chart_bottom = 840.0
@@ -59,8 +60,8 @@ pub fn draw(edit film: Reel, lane: Int, run: Run) {
   }
 
   figures = Hand { ink: :blue, size: 13.0 }
-  film.animate(0, reel.frames, frame => {
-    weight = "{run.history[min(frame, weighing)].ice() / 1000} kg"
+  film.animate(0, night_frames, frame => {
+    weight = "{run.history[steps_done(frame)].ice() / 1000} kg"
     figures.write(weight, point(left + pool_size - figures.width(weight), name_y))
   })
 

@@ -7,9 +7,10 @@ import /src/page { Page }
 import ./cards { habit_hand, habit_line, habit_words }
 import ./figures
 import ./hand { Hand }
-import ./layout { hand_of, ink_of, margin_left, pool_corner, pool_size, settled, sky_top, weighing }
+import ./layout { hand_of, ink_of, margin_left, pool_corner, pool_size, sky_top }
 import ./pen { Ink, Point, point }
 import ./reel { Reel }
+import ./timeline { night_frames, settled, weighing }
 
 const loading_frames = settled - weighing
 const circling = settled + 2
@@ -26,7 +27,7 @@ pub fn draw(edit film: Reel, page: Page) {
   heaviest = page.night.runs.map(run => run.kilos).max() else panic("a night has keepers")
   for lane, run in page.night.runs {
     // Every scale is loaded at the same pace, so the lightest harvest stops first.
-    film.animate(weighing + 1, reel.frames, frame => {
+    film.animate(weighing + 1, night_frames, frame => {
       scale(lane, min(run.kilos, heaviest * (frame - weighing) / loading_frames))
     })
 
@@ -70,7 +71,7 @@ fn scale(lane: Int, kilos: Int) -> Html {
 }
 
 fn draw_circle(edit film: Reel, lane: Int) {
-  film.animate(circling, reel.frames, frame => {
+  film.animate(circling, night_frames, frame => {
     done = F64(min(frame - circling + 1, circling_frames)) / F64(circling_frames)
     loop_path = pen.lasso(tag_middle(lane), 84.0, 38.0, 1.85 * done)
     "<g aria-label='winner of pool {lane + 1}'>{pen.stroke(loop_path, :red, 2.6, 0.9)}</g>"

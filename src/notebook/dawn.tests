@@ -14,7 +14,7 @@ test "the last frame has each weight and note, and circles only the heaviest" {
     draw(edit film, page)
     expect film.still(weighing).text() == ""
 
-    last = film.still(reel.frames - 1).text()
+    last = film.still(night_frames - 1).text()
     for lane, run in page.night.runs {
       is_heaviest = page.night.runs.all(other => other.kilos <= run.kilos)
       expect last.contains("winner of pool {lane + 1}") == is_heaviest
@@ -34,7 +34,7 @@ fn each_dawn(turn: Int, check: fn(Page, Str, [Keeper])) {
       page = season.play_night()
       var film = Reel.new()
       draw(edit film, page)
-      check(page, film.still(reel.frames - 1).xml(), season.keepers)
+      check(page, film.still(night_frames - 1).xml(), season.keepers)
     }
   }
 }
@@ -103,7 +103,7 @@ test "nobody is circled, and no note is begun, until every scale has settled" {
   page = season.play_night()
   draw(edit film, page)
   weights = page.night.runs.map(run => "{run.kilos} kg").join(" ")
-  for frame in 0..reel.frames {
+  for frame in 0..night_frames {
     art = film.still(frame).xml()
     words = reading.words(art)
     if not reading.lines(art, :red).is_empty() or words.any(word => word.at.x > margin_left) {

@@ -3,9 +3,10 @@ import markup
 import /src/habits { Habits, Pour }
 import /src/night { Run }
 import /src/pool { ration_grams, rows }
-import ./layout { cell_corner, ink_of, pool_corner, pool_size, square, weighing }
+import ./layout { cell_corner, ink_of, pool_corner, pool_size, square }
 import ./pen { Ink, Point, point }
 import ./reel { Reel }
+import ./timeline { night_frames, step_just_ended, steps_done, weighing }
 
 pub type Pose =
   | pouring(mm: Int, is_striding: Bool)
@@ -23,21 +24,22 @@ const jar_x = pool_size + 28.0
 
 pub fn draw(edit film: Reel, lane: Int, run: Run) {
   habits = run.keeper.habits
-  film.animate(0, reel.frames, frame => jar(lane, run.history[min(frame, weighing)].jar))
+  film.animate(0, night_frames, frame => jar(lane, run.history[steps_done(frame)].jar))
   film.animate(1, weighing + 1, frame => {
-    pour = habits.pour_at(frame - 1) else return ""
+    pour = habits.pour_at(step_just_ended(frame)) else return ""
     ripples(lane, pour)
   })
 
   film.animate(0, weighing + 1, frame => {
-    figure(lane, stance(habits, frame, run.history[frame].jar == 0))
+    done = steps_done(frame)
+    figure(lane, stance(habits, done, run.history[done].jar == 0))
   })
 }
 
-// A frame shows the step that has just ended.
-fn stance(habits: Habits, frame: Int, is_jar_empty: Bool) -> Stance {
+// How the last of this many steps has left the keeper.
+fn stance(habits: Habits, done: Int, is_jar_empty: Bool) -> Stance {
   var x = 0.0, facing = 1.0, pose = Pose.standing
-  for step in 0..frame {
+  for step in 0..done {
     if habits.pour_at(step) is some(pour) {
       facing = if pour.is_rightward { 1.0 } else { -1.0 }
       x = (F64(pour.column) + 0.5) * square - 22.0 * facing

@@ -11,12 +11,13 @@ import ./closing_page
 import ./dawn
 import ./figures
 import ./hand { Hand }
-import ./layout { margin_left, page_height, page_width, square, weighing }
+import ./layout { margin_left, page_height, page_width, square }
 import ./pen { point }
 import ./pools
 import ./reel { Reel }
 import ./sky
 import ./ticks
+import ./timeline { closing_page_frames, night_frames, step_ahead, steps_done }
 
 // A browser loads the whole film before it plays, and hangs on one that's much longer than this.
 pub const most_nights = 10
@@ -41,7 +42,7 @@ pub fn shoot(page: Page) -> Reel {
 
 pub fn shoot_closing_page(tallies: [Tally]) -> Reel {
   var film = Reel.new()
-  film.show(Html.join([title(), closing_page.draw(tallies)]), 0, reel.closing_frames)
+  film.show(Html.join([title(), closing_page.draw(tallies)]), 0, closing_page_frames)
   film
 }
 
@@ -87,12 +88,12 @@ fn draw_heading(edit film: Reel, page: Page) {
     Hand { size: 24.0 }.write("Night {page.number}: {weather.kind.title}", point(40.0, 56.0), 580.0)
   )
   film.show(title())
-  film.animate(0, reel.frames, frame => {
-    Hand { size: 24.0 }.write(clock.time_after(min(frame, weighing)), point(990.0, 56.0))
+  film.animate(0, night_frames, frame => {
+    Hand { size: 24.0 }.write(clock.time_after(steps_done(frame)), point(990.0, 56.0))
   })
 
-  film.animate(0, reel.frames, frame => {
-    air = weather.after(frame).air
+  film.animate(0, night_frames, frame => {
+    air = weather.steps[step_ahead(frame)].air
     Hand { size: 17.0, ink: if air > 0.0 { :rust } else { :blue } }.write(
       "air {degrees(air)}",
       point(800.0, 56.0),

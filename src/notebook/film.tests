@@ -7,6 +7,7 @@ import /src/season { Season }
 import /src/verdict { Theft, Verdict }
 import ./layout { cell_corner, pool_corner, pool_size }
 import ./reading
+import ./timeline { settled, weighing }
 
 fn page_of(night: Int) -> Page {
   var season = Season.new(1, rivals)
@@ -19,7 +20,7 @@ test "an entry of the log appears just when the page's clock reaches its time" {
   film = shoot(page)
   entries = running_log.entries(page.night)
   expect entries.size >= 4
-  for frame in entries.flat_map(entry => [entry.step - 1, entry.step][..]) + [0, reel.frames - 1] {
+  for frame in entries.flat_map(entry => [entry.step - 1, entry.step][..]) + [0, night_frames - 1] {
     words = reading.words(still(film, frame))
     due = entries.filter(entry => entry.step <= frame).map(entry => entry.words(page.night))
     expect reading.text_in(words, point(margin_left, 70.0), 320.0, 330.0) == due.join(" ")
@@ -39,7 +40,7 @@ fn check_margin(page: Page) {
   var film = Reel.new()
   draw_running_log(edit film, page.night)
   dawn.draw(edit film, page)
-  art = film.still(reel.frames - 1).xml()
+  art = film.still(night_frames - 1).xml()
   var above = 0.0
   for ink in [pen.Ink.pencil, :rust, :plum, :moss, :teal] {
     written = reading.written_points(art, ink).filter(each => each.x > margin_left - 20.0)
@@ -100,7 +101,7 @@ test "a flooder's rest is marked unused, and a correction goes after that" {
 
   film = shoot(Page { ..page, experiments: [tried, none, none, none] })
   row = cards.habit_line(0, :rest).moved(0.0, -10.0)
-  expect reading.text_in(reading.words(still(film, reel.frames - 1)), row, 260.0, 15.0)
+  expect reading.text_in(reading.words(still(film, night_frames - 1)), row, 260.0, 15.0)
     == "90 min rests (unused) 30 min rests"
 }
 
@@ -111,7 +112,7 @@ test "a card underlines just the kept habit, in the keeper's ink, on every night
     page = season.play_night()
     film = shoot(page)
     said = cards.habit_words(page.night.runs[pool].keeper.habits, kept)
-    for frame in [0, reel.frames - 1] {
+    for frame in [0, night_frames - 1] {
       svg = still(film, frame)
       for lane in 0..4 {
         on_cards = reading.lines(svg, layout.ink_of(lane))
@@ -134,7 +135,7 @@ test "each card's total takes in tonight's harvest just when every scale has set
     page = season.play_night()
     film = shoot(page)
     weights = page.night.runs.map(run => "{run.kilos} kg").join(" ")
-    for frame in [0, weighing, layout.settled - 1, layout.settled, reel.frames - 1] {
+    for frame in [0, weighing, settled - 1, settled, night_frames - 1] {
       words = reading.words(still(film, frame))
       has_settled = reading.text_in(words, point(0.0, 80.0), margin_left, 60.0) == weights
       for lane, run in page.night.runs {
@@ -242,7 +243,7 @@ test "in the sun, a wet cell is blue and only a dry one is the color of sand" {
   page = page_of(each(1, 2, 4))
   film = shoot(page)
   var wet_cells = 0
-  for frame in [130, 138, weighing, reel.frames - 1] {
+  for frame in [130, 138, weighing, night_frames - 1] {
     step = min(frame, weighing)
     for lane, run in page.night.runs {
       middles = List.filled_by(100, at => cell_corner(lane, at % 10, at / 10).moved(10.0, 10.0))

@@ -1,5 +1,4 @@
 // Where things lie on the page. A square of the graph paper is a metre, and so a cell.
-import /src/clock
 import ./hand { Hand }
 import ./pen { Ink, Point, point }
 
@@ -10,9 +9,6 @@ pub const margin_left = 1120.0
 pub const sky_top = 80.0
 pub const horizon = 380.0  // The walls stand on this line, and the pools lie below it.
 pub const pool_size = 200.0
-
-pub const weighing = clock.steps   // The frame in which the night ends.
-pub const settled = weighing + 16  // The frame in which the last scale comes to rest.
 
 // The top left corner of a keeper's pool.
 pub fn pool_corner(lane: Int) -> Point { point(60.0 + 260.0 * F64(lane), horizon) }

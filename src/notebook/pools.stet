@@ -7,9 +7,10 @@ import /src/physics
 import /src/pool { cell_count, rows }
 import /src/weather { Weather }
 import ./crystals
-import ./layout { cell_corner, pool_corner, pool_size, square, weighing }
+import ./layout { cell_corner, pool_corner, pool_size, square }
 import ./pen
 import ./reel { Marks, Reel }
+import ./timeline { night_frames, step_just_ended, weighing }
 
 // Water gets another coat of wash at each of these depths, in grams.
 const coats = [1, 700, 1800, 3500, 6000, 9000, 12_000]
@@ -117,10 +118,9 @@ fn draw_sheen(edit film: Reel, lane: Int, run: Run) {
   film.show_marks(shining, path => pen.wash(path, :sheen))
 }
 
-// A frame shows the sunlight of the step that has just ended, as the pool's books and the log do.
 fn draw_sunlight(edit film: Reel, lane: Int, metres: Wall, weather: Weather) {
-  film.animate(1, reel.frames, frame => {
-    now = weather.steps[min(frame, weighing) - 1]
+  film.animate(1, night_frames, frame => {
+    now = weather.steps[step_just_ended(frame)]
     lit = List.filled_by(rows, row => physics.sunlit(metres, row, now.sun)).sum() * square
     if lit == 0.0 { return "" }
     patch = pen.box(pool_corner(lane).moved(0.0, pool_size - lit), pool_size, lit)

@@ -33,7 +33,7 @@ test "behind any wall, each frame has sunlight on just the rows that the sun has
   history = night.runs[0].history
   var film = Reel.new()
   draw_sunlight(edit film, 0, habits.wall, night.weather)
-  for frame in 0..reel.frames {
+  for frame in 0..night_frames {
     glare = reading.patches(film.still(frame).xml(), :sun)
     step = min(frame, weighing)
     for row in 0..rows {

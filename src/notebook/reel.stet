@@ -1,10 +1,8 @@
 // One page's film, as a stack of cels that each show for a span of frames. A still and the playing
 // film are both made from the same cels, so they can't disagree.
 import markup
+import ./timeline { closing_page_frames, night_frames }
 
-// Frame N shows the pools after N steps. The frames beyond the night's steps are the weighing.
-pub const frames = 270
-pub const closing_frames = 150  // How long the closing page is held.
 const frame_ms = 100
 
 // It shows in frames `from..until`.
@@ -15,8 +13,8 @@ pub type Reel { cels: List<Cel> = [] }
 pub fn Reel.new() -> Reel { Reel {} }
 
 // Later art lies on top of earlier art.
-pub fn Reel.show(edit self, take art: Html, from: Int = 0, until: Int = frames) {
-  require from >= 0, until <= frames  // Or the art would spill onto another page of the film.
+pub fn Reel.show(edit self, take art: Html, from: Int = 0, until: Int = night_frames) {
+  require from >= 0, until <= night_frames  // Or the art would spill onto another page of the film.
 
   if from < until and not art.text().is_empty() { @cels.push(Cel { from, until, art }) }
 }
@@ -50,7 +48,7 @@ pub fn Reel.playing(self, pages_before: Int) -> Text {
   var page = "", reached = List<Text>()
   for frame in 0..length {
     reached.push("reached{frame}")
-    begin = (pages_before * frames + frame) * frame_ms
+    begin = (pages_before * night_frames + frame) * frame_ms
     page.add(
       "<set attributeName='class' to='{reached.join(" ")}' begin='film.begin+{begin}ms' dur='{frame_ms}ms'/>\n"
     )
@@ -66,9 +64,9 @@ pub fn Reel.playing(self, pages_before: Int) -> Text {
 // Starts the film, and starts it again after these nights and the closing page. A viewer that can't
 // play it shows the poster.
 pub fn projector(nights: Int, poster: Html) -> Text {
-  showing = List.filled_by(frames, frame => ".reached{frame}>.from{frame}").join(",")
-  hiding = List.filled_by(frames, frame => ".reached{frame}>.until{frame}").join(",")
-  duration = (nights * frames + closing_frames) * frame_ms
+  showing = List.filled_by(night_frames, frame => ".reached{frame}>.from{frame}").join(",")
+  hiding = List.filled_by(night_frames, frame => ".reached{frame}>.until{frame}").join(",")
+  duration = (nights * night_frames + closing_page_frames) * frame_ms
 
   // Where both rules apply, the later one wins.
   "<style>{showing}\{display:inline}\n{hiding}\{display:none}</style>\n"
@@ -91,7 +89,7 @@ pub fn Marks.add(edit self, path: Str, last: Int, is_shown: fn(Int) -> Bool) {
     }
   }
 
-  if since is some(from) { @by_span.get_or_insert((from, frames), "").add(path) }
+  if since is some(from) { @by_span.get_or_insert((from, night_frames), "").add(path) }
 }
 
 pub fn Reel.show_marks(edit self, marks: Marks, ink: fn(Str) -> Html) {

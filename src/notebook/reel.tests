@@ -11,7 +11,7 @@ test "a mark shows in just the frames that it should" (shown: [Bool; 8]) {
   var marks = Marks.new(), reel = Reel.new()
   marks.add("x", 7, frame => shown[frame])
   reel.show_marks(marks, path => "{path}")
-  for frame in 0..frames {
+  for frame in 0..night_frames {
     expect reel.still(frame).text() == if shown[min(frame, 7)] { "x" } else { "" }
   }
 }
@@ -37,5 +37,5 @@ test "however much is drawn on a page, it needs no more timers than it has frame
 ) {
   var reel = Reel.new()
   for (from, until) in spans { reel.animate(from, until, frame => digit(u8(frame))) }
-  expect reel.playing(0).count(" begin=") <= frames
+  expect reel.playing(0).count(" begin=") <= night_frames
 }

@@ -4,9 +4,10 @@ import math { pi, tau }
 import random { Rng }
 import /src/clock
 import /src/weather { Conditions, Weather }
-import ./layout { horizon, margin_left, sky_top, weighing }
+import ./layout { horizon, margin_left, sky_top }
 import ./pen { Point, point }
 import ./reel { Reel }
+import ./timeline { night_frames, step_ahead }
 
 const night_coats = 7
 const most_clouds = 26
@@ -21,8 +22,8 @@ pub fn draw(edit film: Reel, weather: Weather) {
   })
 
   clouds = List.filled_by(most_clouds, at => cloud(edit rng, at))
-  film.animate(0, reel.frames, frame => {
-    step = min(frame, weighing - 1)
+  film.animate(0, night_frames, frame => {
+    step = step_ahead(frame)
     now = weather.steps[step]
     drift = weather.steps[..step].sum(earlier => 1.5 + 1.6 * earlier.wind)
     above = [

@@ -4,9 +4,10 @@ import random
 import /src/habits { columns }
 import /src/night { Run }
 import /src/pool { cell_count }
-import ./layout { cell_corner, sky_top, square, weighing }
+import ./layout { cell_corner, sky_top, square }
 import ./pen
 import ./reel { Reel }
+import ./timeline { steps_done, weighing }
 
 pub const joules_per_tick = 700_000
 const pixels_per_frame = 20.0
@@ -38,7 +39,7 @@ pub fn draw(edit film: Reel, lane: Int, run: Run) {
   launches = List.filled_by(weighing, step => leaving(run, step + 1))
   film.animate(1, weighing + longest_flight, frame => {
     var low = "", high = ""
-    for step in max(frame - longest_flight, 0)..min(frame, weighing) {
+    for step in max(frame - longest_flight, 0)..steps_done(frame) {
       for at in launches[step] {
         climb = F64(frame - 1 - step) * pixels_per_frame + F64(firing_order[at] % 15 - 7)
         lean = (F64((at * 7 + step * 3) % 11) - 5.0) / 60.0
