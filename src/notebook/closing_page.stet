@@ -188,7 +188,7 @@ fn result(tallies: [Tally], ranked: [Standing]) -> Html {
       hand_of(lane, 13.5).write_centered(tally.wins_in_words(), top.moved(0.0, 64.0), 150.0)
     )
     if standing.is_champion {
-      parts.push(pen.stroke(pen.lasso(top.moved(0.0, 22.0), 136.0, 68.0, 1.85), :red, 2.6, 0.9))
+      parts.push(pen.red_circle(top.moved(0.0, 22.0), 136.0, 68.0))
     }
   }
 

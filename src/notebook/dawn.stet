@@ -73,8 +73,8 @@ fn scale(lane: Int, kilos: Int) -> Html {
 fn draw_circle(edit film: Reel, lane: Int) {
   film.animate(circling, night_frames, frame => {
     done = F64(min(frame - circling + 1, circling_frames)) / F64(circling_frames)
-    loop_path = pen.lasso(tag_middle(lane), 84.0, 38.0, 1.85 * done)
-    "<g aria-label='winner of pool {lane + 1}'>{pen.stroke(loop_path, :red, 2.6, 0.9)}</g>"
+    circle = pen.red_circle(tag_middle(lane), 84.0, 38.0, done)
+    "<g aria-label='winner of pool {lane + 1}'>{circle}</g>"
   })
 }
 

@@ -108,6 +108,11 @@ pub fn wash(path: Str, ink: Ink, opacity: F64 = 1.0) -> Html {
   "<path fill='{ink.color}' fill-opacity='{opacity}' d='{path}'/>"
 }
 
+// A winner is circled nearly twice in red. `done` is the share of that which has been drawn.
+pub fn red_circle(center: Point, width: F64, height: F64, done: F64 = 1.0) -> Html {
+  stroke(lasso(center, width, height, 1.85 * done), :red, 2.6, 0.9)
+}
+
 expect through([point(1.04, 2.0), point(3.26, -0.01)]) == "M1 2 3.3 0"
 
 expect wash(box(point(0.0, 1.0), 2.0, 3.0), :sun).text()
