@@ -4,7 +4,7 @@ import markup
 import ./habits { Bed, Habit, Habits, Layer, Rest, Wall }
 import ./keeper { Keeper, as_seen, lineup_with, name_from, rivals }
 import ./notebook/film
-import ./notebook/reel
+import ./notebook/reel { projector }
 import ./notebook/timeline { night_frames }
 import ./printout
 import ./season { Season }
@@ -94,18 +94,18 @@ fn run(options: Options) {
     for nights_before in 0..options.nights {
       page = season.play_night()
       Console.print(printout.of_night(page))
-      shots = film.shoot(page)
-      if nights_before == left_out { poster = shots.still(night_frames - 1) }
-      if nights_before >= left_out { add(shots.playing(nights_before - left_out)) }
+      reel = film.shoot(page)
+      if nights_before == left_out { poster = reel.still(night_frames - 1) }
+      if nights_before >= left_out { add(reel.playing(nights_before - left_out)) }
 
-      album.save_night(page.number, shots, options.stride)
+      album.save_night(page.number, reel, options.stride)
     }
 
     Console.print(printout.of_result(season.tallies))
-    closing_page = film.shoot_closing_page(season.tallies)
-    album.save_closing_page(options.nights, closing_page, options.stride)
-    add(closing_page.playing(filmed))
-    add(reel.projector(filmed, poster))
+    reel = film.shoot_closing_page(season.tallies)
+    album.save_closing_page(options.nights, reel, options.stride)
+    add(reel.playing(filmed))
+    add(projector(filmed, poster))
     add(film.closing)
   })
 

@@ -17,22 +17,22 @@ const receipts_name = ".ice-before-sunrise-stills"
 pub type Album { folder: Path, receipts: io.File }
 
 // Saves every `stride`th frame of a night, and its finished page.
-pub fn Album.save_night(self, night: Int, shots: Reel, stride: Stride) {
-  @save_frames(night, shots, night_frames, stride)
-  @save(@folder, "dawn-{night}.svg", film.still(shots, night_frames - 1))
+pub fn Album.save_night(self, night: Int, reel: Reel, stride: Stride) {
+  @save_frames(night, reel, night_frames, stride)
+  @save(@folder, "dawn-{night}.svg", film.still(reel, night_frames - 1))
 }
 
 // Its frames are numbered as the night after the last.
-pub fn Album.save_closing_page(self, nights: Int, shots: Reel, stride: Stride) {
-  @save_frames(nights + 1, shots, closing_page_frames, stride)
-  @save(@folder, closing_name, film.still(shots, 0))
+pub fn Album.save_closing_page(self, nights: Int, reel: Reel, stride: Stride) {
+  @save_frames(nights + 1, reel, closing_page_frames, stride)
+  @save(@folder, closing_name, film.still(reel, 0))
 }
 
-fn Album.save_frames(self, page: Int, shots: Reel, length: Int, stride: Stride) {
+fn Album.save_frames(self, page: Int, reel: Reel, length: Int, stride: Stride) {
   for frame in 0..length {
     if frame % stride == 0 {
       name = "frame-{page.zero_pad(2)}-{frame.zero_pad(3)}.svg"
-      @save("{@folder}/frames", name, film.still(shots, frame))
+      @save("{@folder}/frames", name, film.still(reel, frame))
     }
   }
 }

@@ -28,11 +28,11 @@ test "making room keeps every file that the notebook didn't draw" (
 
 // Saves a season's stills, which all show these words.
 fn save_season(folder: Path, nights: Int, words: Str) {
-  var shots = Reel.new()
-  shots.show("<text>{words}</text>")
+  var reel = Reel.new()
+  reel.show("<text>{words}</text>")
   album = make_room(folder)
-  for night in 1..=nights { album.save_night(night, shots, 270) }
-  album.save_closing_page(nights, shots, 270)
+  for night in 1..=nights { album.save_night(night, reel, 270) }
+  album.save_closing_page(nights, reel, 270)
 }
 
 const places: List<Text> = [

@@ -46,27 +46,27 @@ pub fn habit_words(habits: Habits, habit: Habit) -> Text {
   if habit == :rest and habits.is_flood() { "{words} (unused)" } else { words }
 }
 
-pub fn draw(edit film: Reel, lane: Int, run: Run) {
+pub fn draw(edit reel: Reel, lane: Int, run: Run) {
   left = pool_corner(lane).x
-  film.show(hand_of(lane, 18.0).write(run.keeper.name, point(left, name_y), 128.0))
+  reel.show(hand_of(lane, 18.0).write(run.keeper.name, point(left, name_y), 128.0))
   for habit in Habit.all {
-    film.show(habit_hand.write(habit_words(run.keeper.habits, habit), habit_line(lane, habit)))
+    reel.show(habit_hand.write(habit_words(run.keeper.habits, habit), habit_line(lane, habit)))
   }
 
   if run.keeper.kept is some(habit) {
     width = habit_hand.width(habit_words(run.keeper.habits, habit))
     underline = pen.dash(habit_line(lane, habit).moved(0.0, 5.0), width, -1.0)
-    film.show(pen.stroke(underline, ink_of(lane), 1.6))
+    reel.show(pen.stroke(underline, ink_of(lane), 1.6))
   }
 
   figures = Hand { ink: :blue, size: 13.0 }
-  film.animate(0, night_frames, frame => {
+  reel.animate(0, night_frames, frame => {
     weight = "{run.history[steps_done(frame)].ice() / 1000} kg"
     figures.write(weight, point(left + pool_size - figures.width(weight), name_y))
   })
 
   for step in steps_per_bar..=weighing by steps_per_bar {
-    film.show(
+    reel.show(
       bar(run.history[step], left + pool_size * F64(step - steps_per_bar) / F64(weighing)),
       step,
     )
@@ -74,15 +74,15 @@ pub fn draw(edit film: Reel, lane: Int, run: Run) {
 
   var rng = random.new(lane)
   frame = pen.freehand_box(edit rng, point(left, chart_bottom), pool_size, -chart_height)
-  film.show(pen.stroke(frame, :pencil, 1.0))
+  reel.show(pen.stroke(frame, :pencil, 1.0))
 }
 
 // Tonight's harvest counts only once the scales have settled.
-pub fn draw_total(edit film: Reel, lane: Int, at_dusk: Int, harvest: Int) {
+pub fn draw_total(edit reel: Reel, lane: Int, at_dusk: Int, harvest: Int) {
   hand = hand_of(lane, 12.0)
   at = point(pool_corner(lane).x, chart_bottom + 19.0)
-  film.show(hand.write("Total so far: {at_dusk} kg", at, pool_size), 0, settled)
-  film.show(hand.write("Total so far: {at_dusk + harvest} kg", at, pool_size), settled)
+  reel.show(hand.write("Total so far: {at_dusk} kg", at, pool_size), 0, settled)
+  reel.show(hand.write("Total so far: {at_dusk + harvest} kg", at, pool_size), settled)
 }
 
 // Nothing scales a bar to fit. It reaches the top because the water balances.

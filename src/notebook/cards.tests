@@ -11,8 +11,8 @@ test "the chart leaves no water out" {
 
 test "a card has the keeper's name and habits, and the ice so far" {
   run = Night.play(forecast(1, 1), rivals).runs[0]
-  var film = Reel.new()
-  draw(edit film, 0, run)
-  expect ["'Bahram'", "'15 mm flood'", "'0 kg'"].all(label => film.still(0).text().contains(label))
-  expect film.still(weighing).text().contains("'{run.kilos} kg'")
+  var reel = Reel.new()
+  draw(edit reel, 0, run)
+  expect ["'Bahram'", "'15 mm flood'", "'0 kg'"].all(label => reel.still(0).text().contains(label))
+  expect reel.still(weighing).text().contains("'{run.kilos} kg'")
 }

@@ -23,17 +23,17 @@ const note_height = 96.0  // The rest of the pitch is for descenders, clear pape
 const kilos_per_block = 50
 const blocks_per_row = 6
 
-pub fn draw(edit film: Reel, page: Page) {
+pub fn draw(edit reel: Reel, page: Page) {
   heaviest = page.night.runs.map(run => run.kilos).max() else panic("a night has keepers")
   for lane, run in page.night.runs {
     // Every scale is loaded at the same pace, so the lightest harvest stops first.
-    film.animate(weighing + 1, night_frames, frame => {
+    reel.animate(weighing + 1, night_frames, frame => {
       scale(lane, min(run.kilos, heaviest * (frame - weighing) / loading_frames))
     })
 
-    if page.night.has_won(lane) { draw_circle(edit film, lane) }
-    draw_reaction(edit film, page, lane)
-    draw_note(edit film, page, lane)
+    if page.night.has_won(lane) { draw_circle(edit reel, lane) }
+    draw_reaction(edit reel, page, lane)
+    draw_note(edit reel, page, lane)
   }
 }
 
@@ -70,16 +70,16 @@ fn scale(lane: Int, kilos: Int) -> Html {
   ])
 }
 
-fn draw_circle(edit film: Reel, lane: Int) {
-  film.animate(circling, night_frames, frame => {
+fn draw_circle(edit reel: Reel, lane: Int) {
+  reel.animate(circling, night_frames, frame => {
     done = F64(min(frame - circling + 1, circling_frames)) / F64(circling_frames)
     circle = pen.red_circle(tag_middle(lane), 84.0, 38.0, done)
     "<g aria-label='winner of pool {lane + 1}'>{circle}</g>"
   })
 }
 
-fn draw_reaction(edit film: Reel, page: Page, lane: Int) {
-  film.show(figures.posed(lane, :standing, lane), weighing + 1, writing)
+fn draw_reaction(edit reel: Reel, page: Page, lane: Int) {
+  reel.show(figures.posed(lane, :standing, lane), weighing + 1, writing)
   reaction = match page.verdicts[lane] {
     :won(_) => figures.posed(lane, :cheering, lane)
     :tied => figures.posed(lane, :standing, lane)
@@ -87,34 +87,34 @@ fn draw_reaction(edit film: Reel, page: Page, lane: Int) {
     :lost(theft) => figures.posed(lane, :spying, theft.victim)
   }
 
-  film.show(reaction, writing)
+  reel.show(reaction, writing)
 }
 
-fn draw_note(edit film: Reel, page: Page, lane: Int) {
+fn draw_note(edit reel: Reel, page: Page, lane: Int) {
   start = writing + lane * frames_per_note
   finish = start + frames_per_note
   corner = point(margin_left + 20.0, first_note_y + note_pitch * F64(lane))
   hand = hand_of(lane, 13.5)
   name = page.night.runs[lane].keeper.name
   underline = pen.dash(corner.moved(0.0, 5.0), min(hand.width(name), 270.0), -1.0)
-  film.show(hand.write(name, corner, 270.0), start)
-  film.show(pen.stroke(underline, hand.ink, 1.0), start)
+  reel.show(hand.write(name, corner, 270.0), start)
+  reel.show(pen.stroke(underline, hand.ink, 1.0), start)
 
   note = margin_note.words(page, lane)
   words = hand.paragraph(note, corner.moved(8.0, 2.0), 272.0, note_height)
   for at, word in words {
-    film.show(word, start + 1 + at * (frames_per_note - 1) / words.size)
+    reel.show(word, start + 1 + at * (frames_per_note - 1) / words.size)
   }
 
-  film.show("<g aria-label='{note}'/>", finish)
+  reel.show("<g aria-label='{note}'/>", finish)
 
   if page.verdicts[lane] is :lost(theft) {
     stolen = page.night.runs[theft.victim].keeper.habits.describe(theft.habit)
-    film.show(correction(page, lane, theft.habit, stolen, ink_of(theft.victim)), finish)
+    reel.show(correction(page, lane, theft.habit, stolen, ink_of(theft.victim)), finish)
   }
 
   if page.experiments[lane] is some(made) {
-    film.show(correction(page, lane, made.idea.habit, made.words(), hand.ink), finish)
+    reel.show(correction(page, lane, made.idea.habit, made.words(), hand.ink), finish)
   }
 }
 

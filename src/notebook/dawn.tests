@@ -10,11 +10,11 @@ test "the last frame has each weight and note, and circles only the heaviest" {
   var season = Season.new(each(1, 2), each(lineups))
   for _ in 0..7 {
     page = season.play_night()
-    var film = Reel.new()
-    draw(edit film, page)
-    expect film.still(weighing).text() == ""
+    var reel = Reel.new()
+    draw(edit reel, page)
+    expect reel.still(weighing).text() == ""
 
-    last = film.still(night_frames - 1).text()
+    last = reel.still(night_frames - 1).text()
     for lane, run in page.night.runs {
       is_heaviest = page.night.runs.all(other => other.kilos <= run.kilos)
       expect last.contains("winner of pool {lane + 1}") == is_heaviest
@@ -32,9 +32,9 @@ fn each_dawn(turn: Int, check: fn(Page, Str, [Keeper])) {
     var season = Season.new(turn + 1, keepers[turn..] + keepers[..turn])
     for _ in 0..nights {
       page = season.play_night()
-      var film = Reel.new()
-      draw(edit film, page)
-      check(page, film.still(night_frames - 1).xml(), season.keepers)
+      var reel = Reel.new()
+      draw(edit reel, page)
+      check(page, reel.still(night_frames - 1).xml(), season.keepers)
     }
   }
 }
@@ -99,12 +99,12 @@ test "the scale above each pool shows its harvest, and red ink goes around just 
 }
 
 test "nobody is circled, and no note is begun, until every scale has settled" {
-  var season = Season.new(1, rivals), film = Reel.new()
+  var season = Season.new(1, rivals), reel = Reel.new()
   page = season.play_night()
-  draw(edit film, page)
+  draw(edit reel, page)
   weights = page.night.runs.map(run => "{run.kilos} kg").join(" ")
   for frame in 0..night_frames {
-    art = film.still(frame).xml()
+    art = reel.still(frame).xml()
     words = reading.words(art)
     if not reading.lines(art, :red).is_empty() or words.any(word => word.at.x > margin_left) {
       expect reading.text_in(words, point(0.0, sky_top), margin_left, 60.0) == weights

@@ -22,15 +22,15 @@ data Stance { pose: Pose, x: F64, facing: F64 }
 const path_y = layout.horizon + pool_size + 68.0
 const jar_x = pool_size + 28.0
 
-pub fn draw(edit film: Reel, lane: Int, run: Run) {
+pub fn draw(edit reel: Reel, lane: Int, run: Run) {
   habits = run.keeper.habits
-  film.animate(0, night_frames, frame => jar(lane, run.history[steps_done(frame)].jar))
-  film.animate(1, weighing + 1, frame => {
+  reel.animate(0, night_frames, frame => jar(lane, run.history[steps_done(frame)].jar))
+  reel.animate(1, weighing + 1, frame => {
     pour = habits.pour_at(step_just_ended(frame)) else return ""
     ripples(lane, pour)
   })
 
-  film.animate(0, weighing + 1, frame => {
+  reel.animate(0, weighing + 1, frame => {
     done = steps_done(frame)
     figure(lane, stance(habits, done, run.history[done].jar == 0))
   })

@@ -23,27 +23,27 @@ import ./timeline { closing_page_frames, night_frames, step_ahead, steps_done }
 pub const most_nights = 10
 
 pub fn shoot(page: Page) -> Reel {
-  var film = Reel.new()
-  draw_heading(edit film, page)
-  film.show(cards.legend())
-  sky.draw(edit film, page.night.weather)
-  pools.draw(edit film, page.night)
+  var reel = Reel.new()
+  draw_heading(edit reel, page)
+  reel.show(cards.legend())
+  sky.draw(edit reel, page.night.weather)
+  pools.draw(edit reel, page.night)
   for lane, run in page.night.runs {
-    ticks.draw(edit film, lane, run)
-    figures.draw(edit film, lane, run)
-    cards.draw(edit film, lane, run)
-    cards.draw_total(edit film, lane, page.totals_at_dusk[lane], run.kilos)
+    ticks.draw(edit reel, lane, run)
+    figures.draw(edit reel, lane, run)
+    cards.draw(edit reel, lane, run)
+    cards.draw_total(edit reel, lane, page.totals_at_dusk[lane], run.kilos)
   }
 
-  draw_running_log(edit film, page.night)
-  dawn.draw(edit film, page)
-  film
+  draw_running_log(edit reel, page.night)
+  dawn.draw(edit reel, page)
+  reel
 }
 
 pub fn shoot_closing_page(tallies: [Tally]) -> Reel {
-  var film = Reel.new()
-  film.show(Html.join([title(), closing_page.draw(tallies)]), 0, closing_page_frames)
-  film
+  var reel = Reel.new()
+  reel.show(Html.join([title(), closing_page.draw(tallies)]), 0, closing_page_frames)
+  reel
 }
 
 const letterhead: Text = """
@@ -57,7 +57,7 @@ pub fn opening() -> Text { "{letterhead}{graph_paper().xml()}\n" }
 
 pub const closing = "</svg>\n"
 
-pub fn still(film: Reel, frame: Int) -> Text { "{opening()}{film.still(frame).xml()}{closing}" }
+pub fn still(reel: Reel, frame: Int) -> Text { "{opening()}{reel.still(frame).xml()}{closing}" }
 
 fn graph_paper() -> Html {
   var thin = "", thick = ""
@@ -82,17 +82,17 @@ fn title() -> Html {
   Hand { size: 17.0, ink: :blue }.write("Ice Before Sunrise", point(1144.0, 56.0))
 }
 
-fn draw_heading(edit film: Reel, page: Page) {
+fn draw_heading(edit reel: Reel, page: Page) {
   weather = page.night.weather
-  film.show(
+  reel.show(
     Hand { size: 24.0 }.write("Night {page.number}: {weather.kind.title}", point(40.0, 56.0), 580.0)
   )
-  film.show(title())
-  film.animate(0, night_frames, frame => {
+  reel.show(title())
+  reel.animate(0, night_frames, frame => {
     Hand { size: 24.0 }.write(clock.time_after(steps_done(frame)), point(990.0, 56.0))
   })
 
-  film.animate(0, night_frames, frame => {
+  reel.animate(0, night_frames, frame => {
     air = weather.steps[step_ahead(frame)].air
     Hand { size: 17.0, ink: if air > 0.0 { :rust } else { :blue } }.write(
       "air {degrees(air)}",
@@ -101,10 +101,10 @@ fn draw_heading(edit film: Reel, page: Page) {
   })
 }
 
-fn draw_running_log(edit film: Reel, night: Night) {
+fn draw_running_log(edit reel: Reel, night: Night) {
   for row, entry in running_log.entries(night) {
     corner = point(margin_left + 20.0, 78.0 + 60.0 * F64(row))
     words = Hand {}.paragraph(entry.words(night), corner, 280.0, 44.0)
-    film.show(Html.join(words), entry.step)
+    reel.show(Html.join(words), entry.step)
   }
 }

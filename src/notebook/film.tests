@@ -17,11 +17,11 @@ fn page_of(night: Int) -> Page {
 
 test "an entry of the log appears just when the page's clock reaches its time" {
   page = page_of(each(1, 2, 4))
-  film = shoot(page)
+  reel = shoot(page)
   entries = running_log.entries(page.night)
   expect entries.size >= 4
   for frame in entries.flat_map(entry => [entry.step - 1, entry.step][..]) + [0, night_frames - 1] {
-    words = reading.words(still(film, frame))
+    words = reading.words(still(reel, frame))
     due = entries.filter(entry => entry.step <= frame).map(entry => entry.words(page.night))
     expect reading.text_in(words, point(margin_left, 70.0), 320.0, 330.0) == due.join(" ")
 
@@ -37,10 +37,10 @@ test "an entry of the log appears just when the page's clock reaches its time" {
 
 // The log and the four notes lie one below another, with clear paper between and around them.
 fn check_margin(page: Page) {
-  var film = Reel.new()
-  draw_running_log(edit film, page.night)
-  dawn.draw(edit film, page)
-  art = film.still(night_frames - 1).xml()
+  var reel = Reel.new()
+  draw_running_log(edit reel, page.night)
+  dawn.draw(edit reel, page)
+  art = reel.still(night_frames - 1).xml()
   var above = 0.0
   for ink in [pen.Ink.pencil, :rust, :plum, :moss, :teal] {
     written = reading.written_points(art, ink).filter(each => each.x > margin_left - 20.0)
@@ -75,9 +75,9 @@ test "nor do notes that all have a grudge, an excuse and an experiment, whatever
 test "the heading and the cards show that night's keepers, and their ice so far" {
   number = each(1, 2, 4)
   page = page_of(number)
-  film = shoot(page)
+  reel = shoot(page)
   for frame in [0, 40, 90, 120, weighing] {
-    words = reading.words(still(film, frame))
+    words = reading.words(still(reel, frame))
     weather = page.night.weather
     expect reading.text_in(words, point(0.0, 30.0), margin_left, 40.0)
       == "Night {number}: {weather.kind.title} air {degrees(weather.after(frame).air)} {clock.time_after(frame)}"
@@ -99,9 +99,9 @@ test "a flooder's rest is marked unused, and a correction goes after that" {
     habits: Habits { ..rivals[0].habits, layer: 1, rest: 30 },
   }
 
-  film = shoot(Page { ..page, experiments: [tried, none, none, none] })
+  reel = shoot(Page { ..page, experiments: [tried, none, none, none] })
   row = cards.habit_line(0, :rest).moved(0.0, -10.0)
-  expect reading.text_in(reading.words(still(film, night_frames - 1)), row, 260.0, 15.0)
+  expect reading.text_in(reading.words(still(reel, night_frames - 1)), row, 260.0, 15.0)
     == "90 min rests (unused) 30 min rests"
 }
 
@@ -110,10 +110,10 @@ test "a card underlines just the kept habit, in the keeper's ink, on every night
   var season = Season.new(1, lineup_with(Keeper { ..rivals[pool], kept }))
   for _ in 0..2 {
     page = season.play_night()
-    film = shoot(page)
+    reel = shoot(page)
     said = cards.habit_words(page.night.runs[pool].keeper.habits, kept)
     for frame in [0, night_frames - 1] {
-      svg = still(film, frame)
+      svg = still(reel, frame)
       for lane in 0..4 {
         on_cards = reading.lines(svg, layout.ink_of(lane))
           .filter(line => reading.is_inside(line[0], point(0.0, 660.0), margin_left, 120.0))
@@ -133,10 +133,10 @@ test "each card's total takes in tonight's harvest just when every scale has set
   var season = Season.new(1, rivals), totals = [0, 0, 0, 0]
   for _ in 0..3 {
     page = season.play_night()
-    film = shoot(page)
+    reel = shoot(page)
     weights = page.night.runs.map(run => "{run.kilos} kg").join(" ")
     for frame in [0, weighing, settled - 1, settled, night_frames - 1] {
-      words = reading.words(still(film, frame))
+      words = reading.words(still(reel, frame))
       has_settled = reading.text_in(words, point(0.0, 80.0), margin_left, 60.0) == weights
       for lane, run in page.night.runs {
         expect reading.text_in(words, point(pool_corner(lane).x, 845.0), pool_size, 20.0)
@@ -164,9 +164,9 @@ test "each pool has its own keeper's wall and bed" {
 
 test "in every pool, needles and water are drawn in just the cells that hold them" {
   page = page_of(each(1, 2, 4))
-  film = shoot(page)
+  reel = shoot(page)
   for frame in [0, 7, 40, 90, weighing] {
-    svg = still(film, frame)
+    svg = still(reel, frame)
     needles = reading.lines(svg, :blue).map(line => line[0])
     puddles = reading.patches(svg, :water).map(patch => patch.corner)
     for lane, run in page.night.runs {
@@ -189,9 +189,9 @@ fn is_filled_to(svg: Str, ink: pen.Ink, top: pen.Point, grams: Int, full_height:
 
 test "the jar and the chart's latest bar show where each keeper's ration is" {
   page = page_of(each(1, 2))
-  film = shoot(page)
+  reel = shoot(page)
   for frame in [5, 60, weighing] {
-    svg = still(film, frame)
+    svg = still(reel, frame)
     for lane, run in page.night.runs {
       pool = run.history[frame]
       jar = pool_corner(lane).moved(217.0, 150.0)
@@ -241,13 +241,13 @@ test "no sun is drawn on a pool before the log's first sun" {
 
 test "in the sun, a wet cell is blue and only a dry one is the color of sand" {
   page = page_of(each(1, 2, 4))
-  film = shoot(page)
+  reel = shoot(page)
   var wet_cells = 0
   for frame in [130, 138, weighing, night_frames - 1] {
     step = min(frame, weighing)
     for lane, run in page.night.runs {
       middles = List.filled_by(100, at => cell_corner(lane, at % 10, at / 10).moved(10.0, 10.0))
-      for at, color in reading.colors_at(still(film, frame), middles) {
+      for at, color in reading.colors_at(still(reel, frame), middles) {
         cell = run.history[step].cells[at]
         if cell.from_sun == run.history[step - 1].cells[at].from_sun { continue }
         expect (color[2] > color[0] + 30.0) == (cell.water > 0)

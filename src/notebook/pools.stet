@@ -15,16 +15,16 @@ import ./timeline { night_frames, step_just_ended, weighing }
 // Water gets another coat of wash at each of these depths, in grams.
 const coats = [1, 700, 1800, 3500, 6000, 9000, 12_000]
 
-pub fn draw(edit film: Reel, night: Night) {
+pub fn draw(edit reel: Reel, night: Night) {
   for lane, run in night.runs {
     var rng = random.stream(night.weather.dust, lane)
-    film.show(wall(edit rng, lane, run.keeper.habits.wall))
-    if run.keeper.habits.bed == :straw { film.show(straw(edit rng, lane)) }
-    draw_sunlight(edit film, lane, run.keeper.habits.wall, night.weather)
-    draw_sheen(edit film, lane, run)
-    draw_water(edit film, lane, run)
-    draw_ice(edit film, edit rng, lane, run)
-    film.show(
+    reel.show(wall(edit rng, lane, run.keeper.habits.wall))
+    if run.keeper.habits.bed == :straw { reel.show(straw(edit rng, lane)) }
+    draw_sunlight(edit reel, lane, run.keeper.habits.wall, night.weather)
+    draw_sheen(edit reel, lane, run)
+    draw_water(edit reel, lane, run)
+    draw_ice(edit reel, edit rng, lane, run)
+    reel.show(
       pen.stroke(pen.freehand_box(edit rng, pool_corner(lane), pool_size, pool_size), :pencil, 1.6)
     )
   }
@@ -87,7 +87,7 @@ fn straw(edit rng: Rng, lane: Int) -> Html {
   pen.stroke(stalks, :sun, 1.2, 0.8)
 }
 
-fn draw_water(edit film: Reel, lane: Int, run: Run) {
+fn draw_water(edit reel: Reel, lane: Int, run: Run) {
   for depth in coats {
     var wet = Marks.new()
     for at in 0..cell_count {
@@ -99,13 +99,13 @@ fn draw_water(edit film: Reel, lane: Int, run: Run) {
       wet.add(patch, weighing, frame => run.history[frame].cells[at].water >= depth)
     }
 
-    film.show_marks(wet, path => pen.wash(path, :water, 0.09))
+    reel.show_marks(wet, path => pen.wash(path, :water, 0.09))
   }
 }
 
 // Blue over the sun's yellow would look like sand, so sunlit water gets a bright ground of its own.
 // The yellow still shows around each cell.
-fn draw_sheen(edit film: Reel, lane: Int, run: Run) {
+fn draw_sheen(edit reel: Reel, lane: Int, run: Run) {
   var shining = Marks.new()
   for at in 0..cell_count {
     corner = cell_corner(lane, at % columns, at / columns).moved(1.0, 1.0)
@@ -115,11 +115,11 @@ fn draw_sheen(edit film: Reel, lane: Int, run: Run) {
     })
   }
 
-  film.show_marks(shining, path => pen.wash(path, :sheen))
+  reel.show_marks(shining, path => pen.wash(path, :sheen))
 }
 
-fn draw_sunlight(edit film: Reel, lane: Int, metres: Wall, weather: Weather) {
-  film.animate(1, night_frames, frame => {
+fn draw_sunlight(edit reel: Reel, lane: Int, metres: Wall, weather: Weather) {
+  reel.animate(1, night_frames, frame => {
     now = weather.steps[step_just_ended(frame)]
     lit = List.filled_by(rows, row => physics.sunlit(metres, row, now.sun)).sum() * square
     if lit == 0.0 { return "" }
@@ -129,7 +129,7 @@ fn draw_sunlight(edit film: Reel, lane: Int, metres: Wall, weather: Weather) {
   })
 }
 
-fn draw_ice(edit film: Reel, edit rng: Rng, lane: Int, run: Run) {
+fn draw_ice(edit reel: Reel, edit rng: Rng, lane: Int, run: Run) {
   twist = rng.float() * 6.0
   var needles = Marks.new()
   for at in 0..cell_count {
@@ -140,5 +140,5 @@ fn draw_ice(edit film: Reel, edit rng: Rng, lane: Int, run: Run) {
     }
   }
 
-  film.show_marks(needles, path => pen.stroke(path, :blue, 0.85))
+  reel.show_marks(needles, path => pen.stroke(path, :blue, 0.85))
 }

@@ -14,10 +14,10 @@ fn roots(art: Html) -> List<Point> {
 
 test "blue needles are drawn in just the cells that hold ice" {
   run = Night.play(forecast(1, each(1, 2)), rivals).runs[1]
-  var film = Reel.new(), rng = random.new(1)
-  draw_ice(edit film, edit rng, 1, run)
+  var reel = Reel.new(), rng = random.new(1)
+  draw_ice(edit reel, edit rng, 1, run)
   for frame in 0..=weighing by 5 {
-    inked = roots(film.still(frame))
+    inked = roots(reel.still(frame))
     for at, cell in run.history[frame].cells {
       middle = cell_corner(1, at % columns, at / columns).moved(10.0, 10.0)
       has_crystal =
@@ -31,10 +31,10 @@ test "behind any wall, each frame has sunlight on just the rows that the sun has
   habits = Habits { ..rivals[0].habits, wall: each(0..=6) }
   night = Night.play(forecast(1, each(1, 2)), [Keeper { name: "Someone", habits }])
   history = night.runs[0].history
-  var film = Reel.new()
-  draw_sunlight(edit film, 0, habits.wall, night.weather)
+  var reel = Reel.new()
+  draw_sunlight(edit reel, 0, habits.wall, night.weather)
   for frame in 0..night_frames {
-    glare = reading.patches(film.still(frame).xml(), :sun)
+    glare = reading.patches(reel.still(frame).xml(), :sun)
     step = min(frame, weighing)
     for row in 0..rows {
       foot = cell_corner(0, 5, row).moved(0.0, square - 0.05)

@@ -1,5 +1,5 @@
-// One page's film, as a stack of cels that each show for a span of frames. A still and the playing
-// film are both made from the same cels, so they can't disagree.
+// A reel is one page of the film: a stack of cels that each show for a span of frames. A still and
+// the film are both made from the same cels, so they can't disagree.
 import markup
 import ./timeline { closing_page_frames, night_frames }
 

@@ -12,9 +12,9 @@ import ./timeline { night_frames, step_ahead }
 const night_coats = 7
 const most_clouds = 26
 
-pub fn draw(edit film: Reel, weather: Weather) {
+pub fn draw(edit reel: Reel, weather: Weather) {
   var rng = random.new(weather.dust)
-  draw_darkness(edit film, edit rng)
+  draw_darkness(edit reel, edit rng)
   stars = List.filled_by(450, _ => Star {
     angle: tau * rng.float(),
     radius: 130.0 + 680.0 * rng.float().sqrt(),
@@ -22,7 +22,7 @@ pub fn draw(edit film: Reel, weather: Weather) {
   })
 
   clouds = List.filled_by(most_clouds, at => cloud(edit rng, at))
-  film.animate(0, night_frames, frame => {
+  reel.animate(0, night_frames, frame => {
     step = step_ahead(frame)
     now = weather.steps[step]
     drift = weather.steps[..step].sum(earlier => 1.5 + 1.6 * earlier.wind)
@@ -36,11 +36,11 @@ pub fn draw(edit film: Reel, weather: Weather) {
     "<svg width='{margin_left}' height='{horizon}'>{Html.join(above)}</svg>"  // This clips them.
   })
 
-  film.show(mountains(edit rng))
+  reel.show(mountains(edit rng))
 }
 
 // Coats of ink go on at dusk and come off toward sunrise. Each stops higher than the one before.
-fn draw_darkness(edit film: Reel, edit rng: Rng) {
+fn draw_darkness(edit reel: Reel, edit rng: Rng) {
   for coat in 0..night_coats {
     bottom = horizon - 30.0 - 36.0 * F64(coat)
     var edge = List<Point>()
@@ -57,7 +57,7 @@ fn draw_darkness(edit film: Reel, edit rng: Rng) {
       )
     }
 
-    film.show(pen.wash(pen.through(edge), :night, 0.105), coat * 2, clock.sunrise + 4 - coat * 2)
+    reel.show(pen.wash(pen.through(edge), :night, 0.105), coat * 2, clock.sunrise + 4 - coat * 2)
   }
 
   for coat in 0..3 {
@@ -67,7 +67,7 @@ fn draw_darkness(edit film: Reel, edit rng: Rng) {
       at => point(40.0 * F64(at), top + 10.0 * (F64(at) * 0.3 + F64(coat)).sin()),
     )
     glow = pen.through(edge + [point(margin_left, horizon), point(0.0, horizon)])
-    film.show(pen.wash(glow, :sun, 0.09), clock.sunrise - 4 + coat * 5)
+    reel.show(pen.wash(glow, :sun, 0.09), clock.sunrise - 4 + coat * 5)
   }
 }
 
@@ -173,8 +173,8 @@ fn mountains(edit rng: Rng) -> Html {
 
 test "clouds are drawn on a cloudy night, and none on a clear one" {
   number = each(1, 2)
-  var film = Reel.new()
-  draw(edit film, weather.forecast(1, number))
-  clouds = film.still(60).text().count("#dcd9d6")
+  var reel = Reel.new()
+  draw(edit reel, weather.forecast(1, number))
+  clouds = reel.still(60).text().count("#dcd9d6")
   expect if number == 1 { clouds == 0 } else { clouds > most_clouds / 2 }
 }

@@ -35,9 +35,9 @@ fn leaving(run: Run, frame: Int) -> List<Int> {
   cells
 }
 
-pub fn draw(edit film: Reel, lane: Int, run: Run) {
+pub fn draw(edit reel: Reel, lane: Int, run: Run) {
   launches = List.filled_by(weighing, step => leaving(run, step + 1))
-  film.animate(1, weighing + longest_flight, frame => {
+  reel.animate(1, weighing + longest_flight, frame => {
     var low = "", high = ""
     for step in max(frame - longest_flight, 0)..steps_done(frame) {
       for at in launches[step] {

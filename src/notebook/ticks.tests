@@ -14,10 +14,10 @@ test "the ticks add up to the heat that the sky took" {
 test "each cell sends up a tick for every 0.7 MJ that it loses, drawn from where it lies" {
   lane = each(0..4)
   run = Night.play(forecast(1, each(1, 2, 4)), rivals).runs[lane]
-  var film = Reel.new(), counts = List.filled(cell_count, 0)
-  draw(edit film, lane, run)
+  var reel = Reel.new(), counts = List.filled(cell_count, 0)
+  draw(edit reel, lane, run)
   for frame in 1..=weighing {
-    drawn = reading.lines(film.still(frame).xml(), :pencil)
+    drawn = reading.lines(reel.still(frame).xml(), :pencil)
     for at in leaving(run, frame) {
       counts[at] += 1
       corner = cell_corner(lane, at % 10, at / 10)
