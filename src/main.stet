@@ -3,8 +3,11 @@ import io
 import markup
 import ./habits { Bed, Habit, Habits, Layer, Rest, Wall }
 import ./keeper { Keeper, as_seen, lineup_with, name_from, rivals }
+import ./notebook/closing_page
 import ./notebook/film
+import ./notebook/night_page
 import ./notebook/reel { projector }
+import ./notebook/svg_file
 import ./notebook/timeline { night_frames }
 import ./printout
 import ./season { Season }
@@ -89,12 +92,12 @@ fn run(options: Options) {
   filmed = min(options.nights, film.most_nights)
   left_out = options.nights - filmed
   io.save_with("{folder}/film.svg", add => {
-    add(film.opening())
+    add(svg_file.opening())
     var poster: Html = ""
     for nights_before in 0..options.nights {
       page = season.play_night()
       Console.print(printout.of_night(page))
-      reel = film.shoot(page)
+      reel = night_page.shoot(page)
       if nights_before == left_out { poster = reel.still(night_frames - 1) }
       if nights_before >= left_out { add(reel.playing(nights_before - left_out)) }
 
@@ -102,11 +105,11 @@ fn run(options: Options) {
     }
 
     Console.print(printout.of_result(season.tallies))
-    reel = film.shoot_closing_page(season.tallies)
+    reel = closing_page.shoot(season.tallies)
     album.save_closing_page(options.nights, reel, options.stride)
     add(reel.playing(filmed))
     add(projector(filmed, poster))
-    add(film.closing)
+    add(svg_file.end_tag)
   })
 
   what = if left_out > 0 { " the last {filmed} nights" } else { "" }

@@ -18,7 +18,7 @@ test "making room keeps every file that the notebook didn't draw" (
 ) {
   svg =
     "<svg xmlns='http://www.w3.org/2000/svg' viewBox='0 0 1440 900'><title>{words}</title></svg>"
-  theirs = each(words, svg, svg.repeat(200), "<!-- Touched up. -->{film.still(Reel.new(), 0)}")
+  theirs = each(words, svg, svg.repeat(200), "<!-- Touched up. -->{svg_file.still(Reel.new(), 0)}")
   names = names_like_stills(night, frame)
   for name in names { Fs.files[name] = copy theirs.bytes }
 

@@ -2,8 +2,11 @@
 import markup
 import /src/standings { Standing, Tally, rank }
 import ./hand { Hand }
+import ./heading
 import ./layout { hand_of, ink_of, margin_left, page_width }
 import ./pen { Point, point }
+import ./reel { Reel }
+import ./timeline { closing_page_frames }
 
 const left = 120.0   // The season starts here,
 const right = 980.0  // and its last dawn is here.
@@ -15,7 +18,13 @@ const small = Hand {}
 const line_width = 3.2
 const stretches = 72  // The season is cut into these, each about 12 pixels wide.
 
-pub fn draw(tallies: [Tally]) -> Html {
+pub fn shoot(tallies: [Tally]) -> Reel {
+  var reel = Reel.new()
+  reel.show(Html.join([heading.title(), draw(tallies)]), 0, closing_page_frames)
+  reel
+}
+
+fn draw(tallies: [Tally]) -> Html {
   nights = tallies[0].harvests.size
   ranked = rank(tallies)
   totals = tallies.map(tally => tally.running_totals())
@@ -167,7 +176,7 @@ fn night_numbers(nights: Int) -> Html {
 
 // In the margin, heaviest first.
 fn result(tallies: [Tally], ranked: [Standing]) -> Html {
-  heading = match ranked.count(standing => standing.is_champion) {
+  honor = match ranked.count(standing => standing.is_champion) {
     0 => "No champion"
     1 => "Champion"
     else => "Champions"
@@ -175,7 +184,7 @@ fn result(tallies: [Tally], ranked: [Standing]) -> Html {
 
   middle = (margin_left + page_width) / 2.0
   var parts: List<Html> = [
-    Hand { ink: :red, size: 17.0 }.write_centered(heading, point(middle, 128.0)),
+    Hand { ink: :red, size: 17.0 }.write_centered(honor, point(middle, 128.0)),
   ]
   for place, standing in ranked {
     (lane, tally) = (standing.lane, tallies[standing.lane])

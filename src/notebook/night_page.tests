@@ -1,13 +1,16 @@
 // These tests read whole frames, as they're saved.
 import /src/blame
+import /src/clock
 import /src/experiment { Experiment }
 import /src/habits { Habit, Habits }
 import /src/keeper { Keeper, lineup_with, rivals }
 import /src/season { Season }
 import /src/verdict { Theft, Verdict }
-import ./layout { cell_corner, pool_corner, pool_size }
+import /src/weather { degrees }
+import ./layout { cell_corner, page_height, page_width, pool_corner, pool_size, square }
 import ./reading
-import ./timeline { settled, weighing }
+import ./svg_file { still }
+import ./timeline { night_frames, settled, weighing }
 
 fn page_of(night: Int) -> Page {
   var season = Season.new(1, rivals)
