@@ -1,14 +1,10 @@
 import cli
 import io
-import markup
 import ./habits { Bed, Habit, Habits, Layer, Rest, Wall }
 import ./keeper { Keeper, as_seen, lineup_with, name_from, rivals }
 import ./notebook/closing_page
-import ./notebook/film
+import ./notebook/film { Film, nights_filmed }
 import ./notebook/night_page
-import ./notebook/reel { projector }
-import ./notebook/svg_file
-import ./notebook/timeline { night_frames }
 import ./printout
 import ./season { Season }
 import ./stills { Stride }
@@ -25,6 +21,8 @@ claim never uses files except [
   io.save_with,
   stills.remove_still,
 ]
+
+const default_folder = "notebook"
 
 // Rival ice keepers freeze desert pools, and steal each other's methods.
 data Options {
@@ -82,40 +80,33 @@ fn run(options: Options) {
   claim before io.File.add(_, _) { io.lock returned _ }
   claim before io.remove(_, _) { io.lock returned _ }
 
-  folder: Path = options.folder?.path() else "notebook"
+  folder: Path = options.folder?.path() else default_folder
   io.make_folders(folder)
 
   // Runs that share a folder take turns, or it would end up with pages from both seasons.
   _lock = io.lock("{folder}/")
   album = stills.make_room(folder)
   var season = Season.new(options.seed, options.lineup())
-  filmed = min(options.nights, film.most_nights)
-  left_out = options.nights - filmed
-  io.save_with("{folder}/film.svg", add => {
-    add(svg_file.opening())
-    var poster: Html = ""
-    for nights_before in 0..options.nights {
+  io.save_with("{folder}/film.svg", write => {
+    var film = Film.start(options.nights, write)
+    for _ in 0..options.nights {
       page = season.play_night()
       Console.print(printout.of_night(page))
       reel = night_page.shoot(page)
-      if nights_before == left_out { poster = reel.still(night_frames - 1) }
-      if nights_before >= left_out { add(reel.playing(nights_before - left_out)) }
-
+      film.add_night(reel, write)
       album.save_night(page.number, reel, options.stride)
     }
 
     Console.print(printout.of_result(season.tallies))
     reel = closing_page.shoot(season.tallies)
     album.save_closing_page(options.nights, reel, options.stride)
-    add(reel.playing(filmed))
-    add(projector(filmed, poster))
-    add(svg_file.end_tag)
+    film.finish(reel, write)
   })
 
-  what = if left_out > 0 { " the last {filmed} nights" } else { "" }
-  Console.print(
-    "Open {options.folder?.text() else "notebook"}/film.svg in a browser to watch{what}."
-  )
+  filmed = nights_filmed(options.nights)
+  what = if filmed < options.nights { " the last {filmed} nights" } else { "" }
+  as_typed = options.folder?.text() else default_folder  // A Path would print a/./b as a/b.
+  Console.print("Open {as_typed}/film.svg in a browser to watch{what}.")
 }
 
 fn main() -> u8 {

@@ -100,6 +100,13 @@ test "the film and a page for each dawn are saved" with scenarios {
   })
 }
 
+test "the last line gives the folder just as it was typed" with scenarios {
+  with_tool(() => {
+    expect run_command("a/./b -n 1 --every 270").stdout
+      .ends_with("Open a/./b/film.svg in a browser to watch.\n")
+  })
+}
+
 test "the film has the last ten nights at most, and every night is printed and saved"
     with scenarios {
   set_time_limit(120s)

@@ -3,7 +3,6 @@ import io
 import xxh
 import ./notebook/reel { Reel }
 import ./notebook/svg_file
-import ./notebook/timeline { closing_page_frames, night_frames }
 
 pub type Stride = Int where it >= 1
 
@@ -18,18 +17,18 @@ pub type Album { folder: Path, receipts: io.File }
 
 // Saves every `stride`th frame of a night, and its finished page.
 pub fn Album.save_night(self, night: Int, reel: Reel, stride: Stride) {
-  @save_frames(night, reel, night_frames, stride)
-  @save(@folder, "dawn-{night}.svg", svg_file.still(reel, night_frames - 1))
+  @save_frames(night, reel, stride)
+  @save(@folder, "dawn-{night}.svg", svg_file.still(reel, reel.last_frame()))
 }
 
 // Its frames are numbered as the night after the last.
 pub fn Album.save_closing_page(self, nights: Int, reel: Reel, stride: Stride) {
-  @save_frames(nights + 1, reel, closing_page_frames, stride)
-  @save(@folder, closing_name, svg_file.still(reel, 0))
+  @save_frames(nights + 1, reel, stride)
+  @save(@folder, closing_name, svg_file.still(reel, reel.last_frame()))
 }
 
-fn Album.save_frames(self, page: Int, reel: Reel, length: Int, stride: Stride) {
-  for frame in 0..length {
+fn Album.save_frames(self, page: Int, reel: Reel, stride: Stride) {
+  for frame in 0..reel.length() {
     if frame % stride == 0 {
       name = "frame-{page.zero_pad(2)}-{frame.zero_pad(3)}.svg"
       @save("{@folder}/frames", name, svg_file.still(reel, frame))

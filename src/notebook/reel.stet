@@ -1,7 +1,7 @@
 // A reel is one page of the film: a stack of cels that each show for a span of frames. A still and
 // the film are both made from the same cels, so they can't disagree.
 import markup
-import ./timeline { closing_page_frames, night_frames }
+import ./timeline { night_frames }
 
 const frame_ms = 100
 
@@ -14,7 +14,7 @@ pub fn Reel.new() -> Reel { Reel {} }
 
 // Later art lies on top of earlier art.
 pub fn Reel.show(edit self, take art: Html, from: Int = 0, until: Int = night_frames) {
-  require from >= 0, until <= night_frames  // Or the art would spill onto another page of the film.
+  require from >= 0, until <= night_frames  // The projector's style picks no later frame.
 
   if from < until and not art.text().is_empty() { @cels.push(Cel { from, until, art }) }
 }
@@ -33,22 +33,27 @@ pub fn Reel.animate(edit self, from: Int, until: Int, draw: fn(Int) -> Html) {
   @show(held, since, until)
 }
 
+// In frames. A reel runs for as long as any of its cels shows.
+pub fn Reel.length(self) -> Int { @cels.map(cel => cel.until).max() else 0 }
+
+// The frame that shows the finished page.
+pub fn Reel.last_frame(self) -> Int { @length() - 1 }
+
 pub fn Reel.still(self, frame: Int) -> Html {
   Html.join(@cels.filter_map(cel => if cel.from <= frame < cel.until { cel.art } else { none }))
 }
 
-// The cels, timed to play after this many earlier pages. They need a `projector` in the same file.
+// The cels, timed to play after this many earlier frames. They need a `projector` in the same file.
 // This is Text because an Html takes no numbers in a <set>.
 //
 // A browser visits every timer in the film for each picture that it shows, and can't keep up with
 // one for each cel. So each frame has a timer, which sets the page's class to the frames that it
 // has reached, as in "reached0 reached1 reached2". The projector's style then picks the cels.
-pub fn Reel.playing(self, pages_before: Int) -> Text {
-  length = @cels.map(cel => cel.until).max() else return ""
+pub fn Reel.playing(self, frames_before: Int) -> Text {
   var page = "", reached = List<Text>()
-  for frame in 0..length {
+  for frame in 0..@length() {
     reached.push("reached{frame}")
-    begin = (pages_before * night_frames + frame) * frame_ms
+    begin = (frames_before + frame) * frame_ms
     page.add(
       "<set attributeName='class' to='{reached.join(" ")}' begin='film.begin+{begin}ms' dur='{frame_ms}ms'/>\n"
     )
@@ -61,12 +66,12 @@ pub fn Reel.playing(self, pages_before: Int) -> Text {
   "<g>\n{page}</g>\n"
 }
 
-// Starts the film, and starts it again after these nights and the closing page. A viewer that can't
-// play it shows the poster.
-pub fn projector(nights: Int, poster: Html) -> Text {
+// Starts the film, and starts it again after `length` frames. A viewer that can't play it shows
+// the poster.
+pub fn projector(length: Int, poster: Html) -> Text {
   showing = List.filled_by(night_frames, frame => ".reached{frame}>.from{frame}").join(",")
   hiding = List.filled_by(night_frames, frame => ".reached{frame}>.until{frame}").join(",")
-  duration = (nights * night_frames + closing_page_frames) * frame_ms
+  duration = length * frame_ms
 
   // Where both rules apply, the later one wins.
   "<style>{showing}\{display:inline}\n{hiding}\{display:none}</style>\n"

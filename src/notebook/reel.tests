@@ -19,7 +19,7 @@ test "a mark shows in just the frames that it should" (shown: [Bool; 8]) {
 test "a later page plays after the earlier ones" {
   var reel = Reel.new()
   reel.animate(1, 3, _ => digit(1))
-  expect reel.playing(2) == """
+  expect reel.playing(540) == """
     <g>
     <set attributeName='class' to='reached0' begin='film.begin+54000ms' dur='100ms'/>
     <set attributeName='class' to='reached0 reached1' begin='film.begin+54100ms' dur='100ms'/>
