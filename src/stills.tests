@@ -26,6 +26,22 @@ test "making room keeps every file that the notebook didn't draw" (
   for name in names { expect Fs.files.get(name) == theirs.bytes }
 }
 
+test "a file whose name isn't a still's is kept, though the list has its checksum" {
+  (folder, name, is_cleared) = each(
+    ("out", "dawn-1.svg", true),
+    ("out", "film.svg", false),
+    ("out", "dawn-1-2.svg", false),
+    ("out/frames", "frame-01-000.svg", true),
+    ("out/frames", "frame-01.svg", false),
+    ("out/frames", "season.svg", false),
+  )
+  Fs.files["{folder}/{name}"] = copy "art".bytes
+  Fs.files["out/.ice-before-sunrise-stills"] = copy "{name} {xxh.xxh64("art")}\n".bytes
+
+  _ = make_room("out")
+  expect Fs.files.has("{folder}/{name}") != is_cleared
+}
+
 // Saves a season's stills, which all show these words.
 fn save_season(folder: Path, nights: Int, words: Str) {
   var reel = Reel.new()
