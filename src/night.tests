@@ -1,5 +1,6 @@
 import ./keeper { rivals }
-import ./weather { Conditions, forecast }
+import ./samples { night_too_warm_for_ice }
+import ./weather { forecast }
 
 fn winners(night: Night) -> List<Int> { [0, 1, 2, 3].filter(at => night.has_won(at)) }
 
@@ -22,9 +23,7 @@ test "a tie has two winners, and the leftmost is copied" {
 }
 
 test "nobody wins a night too warm for ice" {
-  mild = forecast(1, 2)
-  warm = Weather { ..mild, steps: mild.steps.map(now => Conditions { ..now, air: 15.0 }) }
-  night = Night.play(warm, rivals)
+  night = night_too_warm_for_ice()
   expect winners(night) == []
   expect night.leftmost_winner() is none
 }

@@ -2,7 +2,7 @@ import ./blame
 import ./habits { Habits }
 import ./keeper { lineup_with, rivals }
 import ./printout
-import ./weather { Conditions, Weather }
+import ./samples { night_too_warm_for_ice }
 
 fn notes(page: Page) -> List<Text> {
   List.filled_by(page.verdicts.size, at => margin_note.words(page, at))
@@ -129,9 +129,7 @@ test "every printed line is about its own keeper, and only the heaviest are in p
 }
 
 test "a night without ice has no parentheses, and no thefts" {
-  mild = forecast(1, 2)
-  warm = Weather { ..mild, steps: mild.steps.map(now => Conditions { ..now, air: 15.0 }) }
-  night = Night.play(warm, rivals)
+  night = night_too_warm_for_ice()
   verdicts = List.filled_by(4, at => judge(night, at, []))
   page = Page {
     number: 2,

@@ -8,6 +8,7 @@ import /src/season { Season }
 import /src/verdict { Theft, Verdict }
 import /src/weather { degrees }
 import ./layout { cell_corner, page_height, page_width, pool_corner, pool_size, square }
+import ./pool_checks { check_needles, check_sunlit_rows }
 import ./reading
 import ./svg_file { still }
 import ./timeline { night_frames, settled, weighing }
@@ -170,14 +171,11 @@ test "in every pool, needles and water are drawn in just the cells that hold the
   reel = shoot(page)
   for frame in [0, 7, 40, 90, weighing] {
     svg = still(reel, frame)
-    needles = reading.lines(svg, :blue).map(line => line[0])
     puddles = reading.patches(svg, :water).map(patch => patch.corner)
     for lane, run in page.night.runs {
+      check_needles(svg, lane, run.history[frame])
       for at, cell in run.history[frame].cells {
-        corner = cell_corner(lane, at % 10, at / 10)
-        has_crystal = needles.any(root => reading.is_inside(root, corner.moved(6.9, 6.9), 6.2, 6.2))
-        expect has_crystal == (cell.ice > 0)
-        expect puddles.has(corner.moved(0.5, 0.5)) == (cell.water > 0)
+        expect puddles.has(cell_corner(lane, at % 10, at / 10).moved(0.5, 0.5)) == (cell.water > 0)
       }
     }
   }
@@ -223,15 +221,8 @@ test "the ticks over each pool are its own" {
 
 test "sunlight is drawn on just the rows that the sun is warming" {
   page = page_of(each(1, 2))
-  glare = reading.patches(still(shoot(page), weighing), :sun)
-  for lane, run in page.night.runs {
-    for row in 0..10 {
-      foot = cell_corner(lane, 5, row).moved(0.0, square - 0.05)
-      is_lit = glare.any(patch => reading.is_inside(foot, patch.corner, patch.width, patch.height))
-      (before, after) = (run.history[weighing - 1], run.history[weighing])
-      expect is_lit == (after.cells[row * 10 + 5].from_sun > before.cells[row * 10 + 5].from_sun)
-    }
-  }
+  svg = still(shoot(page), weighing)
+  for lane, run in page.night.runs { check_sunlit_rows(svg, lane, run, weighing) }
 }
 
 test "no sun is drawn on a pool before the log's first sun" {
