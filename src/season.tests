@@ -1,3 +1,4 @@
+// These tests play seasons, and read their notes and their printout.
 import ./blame
 import ./habits { Habits }
 import ./keeper { lineup_with, rivals }
@@ -255,7 +256,7 @@ test "a note says that a habit can't be kept just when it goes, and then what re
   _ = check_losses(seed, Keeper { name: "Ada", habits, kept }, 15)
 }
 
-test "so it does of each of the four habits, over a long season" {
+test "whichever habit is kept, a long season takes it, and the note says so each time" {
   ada = Keeper {
     name: "Ada",
     habits: Habits { layer: 3, rest: 60, wall: 6, bed: :clay },

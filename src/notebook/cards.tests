@@ -9,7 +9,7 @@ test "the chart leaves no water out" {
   }
 }
 
-test "a card has the keeper's name and habits, and the ice so far" {
+test "a card's labels give the keeper's name and habits, and the ice so far" {
   run = Night.play(forecast(1, 1), rivals).runs[0]
   var reel = Reel.new()
   draw(edit reel, 0, run)

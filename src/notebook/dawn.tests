@@ -6,12 +6,28 @@ import ./reading
 // The rivals, and a lineup whose first night is a dead heat that makes a winner experiment.
 const lineups: List<List<Keeper>> = [rivals, lineup_with(Keeper { ..rivals[1], name: "Twin" })]
 
-test "the last frame has each weight and note, and circles only the heaviest" {
-  var season = Season.new(each(1, 2), each(lineups))
-  for _ in 0..7 {
+// Draws each dawn of a season, and passes it on with the keepers as they'll start the next night.
+fn draw_dawns(seed: Int, keepers: List<Keeper>, nights: Int, check: fn(Page, Reel, [Keeper])) {
+  var season = Season.new(seed, keepers)
+  for _ in 0..nights {
     page = season.play_night()
     var reel = Reel.new()
     draw(edit reel, page)
+    check(page, reel, season.keepers)
+  }
+}
+
+// The finished pages of both lineups. Each `turn` moves everyone along by one pool.
+fn each_dawn(turn: Int, check: fn(Page, Str, [Keeper])) {
+  for (keepers, nights) in [(lineups[0], 6), (lineups[1], 1)] {
+    draw_dawns(turn + 1, keepers[turn..] + keepers[..turn], nights, (page, reel, next) => {
+      check(page, reel.still(night_frames - 1).xml(), next)
+    })
+  }
+}
+
+test "dawn's labels give each weight and note, and call only the heaviest a winner" {
+  draw_dawns(each(1, 2), each(lineups), 7, (page, reel, _) => {
     expect reel.still(weighing).text() == ""
 
     last = reel.still(night_frames - 1).text()
@@ -22,21 +38,7 @@ test "the last frame has each weight and note, and circles only the heaviest" {
       note: Html = "<g aria-label='{margin_note.words(page, lane)}'/>"
       expect last.contains(note.text())
     }
-  }
-}
-
-// The finished pages of a season, with the keepers as they'll start the next night. Each `turn`
-// moves everyone along by one pool.
-fn each_dawn(turn: Int, check: fn(Page, Str, [Keeper])) {
-  for (keepers, nights) in [(lineups[0], 6), (lineups[1], 1)] {
-    var season = Season.new(turn + 1, keepers[turn..] + keepers[..turn])
-    for _ in 0..nights {
-      page = season.play_night()
-      var reel = Reel.new()
-      draw(edit reel, page)
-      check(page, reel.still(night_frames - 1).xml(), season.keepers)
-    }
-  }
+  })
 }
 
 test "under each name is that keeper's own note, in their own ink" {
@@ -99,17 +101,16 @@ test "the scale above each pool shows its harvest, and red ink goes around just 
 }
 
 test "nobody is circled, and no note is begun, until every scale has settled" {
-  var season = Season.new(1, rivals), reel = Reel.new()
-  page = season.play_night()
-  draw(edit reel, page)
-  weights = page.night.runs.map(run => "{run.kilos} kg").join(" ")
-  for frame in 0..night_frames {
-    art = reel.still(frame).xml()
-    words = reading.words(art)
-    if not reading.lines(art, :red).is_empty() or words.any(word => word.at.x > margin_left) {
-      expect reading.text_in(words, point(0.0, sky_top), margin_left, 60.0) == weights
+  draw_dawns(1, rivals, 1, (page, reel, _) => {
+    weights = page.night.runs.map(run => "{run.kilos} kg").join(" ")
+    for frame in 0..night_frames {
+      art = reel.still(frame).xml()
+      words = reading.words(art)
+      if not reading.lines(art, :red).is_empty() or words.any(word => word.at.x > margin_left) {
+        expect reading.text_in(words, point(0.0, sky_top), margin_left, 60.0) == weights
+      }
     }
-  }
+  })
 }
 
 test "only an outright winner cheers" {

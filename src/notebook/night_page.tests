@@ -59,7 +59,7 @@ test "a season's notes touch neither each other, the log nor the page's edge" {
   for _ in 0..8 { check_margin(season.play_night()) }
 }
 
-test "nor do notes that all have a grudge, an excuse and an experiment, whatever the name" {
+test "the longest notes touch neither each other, the log nor the page's edge, whatever the name" {
   name = each("Jo", "Golnar", "Peggy Guggenheim the Younger", "gy ".repeat(60), "W".repeat(90))
   passed_over: Habit? = each(none, :layer)  // This adds "Keeping my 1 mm layers."
   kept: Habit? = if passed_over is none { each(none, :rest) } else { none }  // "Can't keep my".
