@@ -5,6 +5,21 @@ import ./notebook/reading
 
 fn with_tool(scene: fn()) { scenarios.run(main, autostart: false, scene) }
 
+// The keepers that these two options enter, with no others given.
+fn lineup_for(name: Str, kept: Habit? = none) -> List<Keeper> {
+  Options {
+    folder: none,
+    keeper: name,
+    layer: none,
+    rest: none,
+    wall: none,
+    bed: none,
+    kept,
+  }.lineup()
+}
+
+// The printout
+
 test "each night is printed" with scenarios {
   with_tool(() => {
     ran = run_command("--nights 2")
@@ -29,19 +44,20 @@ test "a season needs a night" with scenarios {
   with_tool(() => { expect run_command("--nights 0").exit_code == 2 })
 }
 
+test "the last line gives the folder just as it was typed" with scenarios {
+  with_tool(() => {
+    expect run_command("a/./b -n 1 --every 270").stdout
+      .ends_with("Open a/./b/film.svg in a browser to watch.\n")
+  })
+}
+
+// Entering a keeper
+
 test "the user's keeper takes the last pool" with scenarios {
   with_tool(() => {
     printed = run_command("-n 1 --keeper Ada --layer 2 --rest 30 --wall 4 --bed straw").stdout
     expect printed.contains(" kg) Ada: 2 mm layers, 30 min rests, 4 m wall, straw bed")
     expect printed.contains("Ada's straw bed.") and not printed.contains("Golnar")
-  })
-}
-
-test "a keeper with a rival's name takes that rival's pool" with scenarios {
-  with_tool(() => {
-    printed = run_command("-n 1 --keeper Bahram").stdout
-    expect printed.lines()[1].ends_with("Bahram: 3 mm layers, 60 min rests, 3 m wall, clay bed")
-    expect printed.contains("Golnar")
   })
 }
 
@@ -75,20 +91,50 @@ test "--keep needs a keeper, and one of the four habits" with scenarios {
 
 test "--keep reaches just the user's keeper, though the habit's own option isn't given" {
   kept = each(Habit.all)
-  options = Options {
-    folder: none,
-    keeper: "Kaveh",
-    layer: none,
-    rest: none,
-    wall: none,
-    bed: none,
-    kept,
-  }
+  expect lineup_for("Kaveh", kept).map(keeper => keeper.kept) == [none, none, kept, none]
+}
 
-  expect options.lineup().map(keeper => keeper.kept) == [none, none, kept, none]
+// Keepers' names
+
+test "a keeper with a rival's name takes that rival's pool" with scenarios {
+  with_tool(() => {
+    printed = run_command("-n 1 --keeper Bahram").stdout
+    expect printed.lines()[1].ends_with("Bahram: 3 mm layers, 60 min rests, 3 m wall, clay bed")
+    expect printed.contains("Golnar")
+  })
+}
+
+test "a rival's name that's pasted with a no-break space takes that rival's pool" with scenarios {
+  with_tool(() => {
+    printed = run_command("-n 1 --every 270 --keeper Shirin\u{a0}").stdout
+    expect printed.lines()[3].ends_with(" Shirin: 3 mm layers, 60 min rests, 3 m wall, clay bed")
+    expect printed.contains("Golnar")
+  })
+}
+
+// Spaces of several widths, and marks that have none.
+const spaces: List<Text> = ["", " ", "\u{a0}", "\u{2009}", "\u{202f}", "\u{3000}"]
+const unseen: List<Text> = ["", "\u{ad}", "\u{200b}", "\u{200c}", "\u{2060}", "\u{feff}"]
+
+test "a name that looks just like a rival's takes that rival's pool, and no other" {
+  (pool, space, mark) = (each(0..4), each(spaces), each(unseen))
+  name = rivals[pool].name
+  typed = each("{space}{mark}{name}", "{name}{space}{mark}", "{name[..2]}{mark}{name[2..]}{space}")
+  for at, keeper in lineup_for(typed) { expect (keeper == rivals[at]) == (at != pool) }
+}
+
+test "a name keeps the marks that its spelling needs" {
+  name = each("علی\u{200c}رضا", "葛\u{e0100}", "Zoe\u{308}", "Shirin II")
+  expect lineup_for(name).map(keeper => keeper.name) == ["Bahram", "Shirin", "Kaveh", name]
+}
+
+test "a name with nothing to see is refused" {
+  expect not is_name("{each(unseen)}{each(spaces)}{each(unseen)}")
 }
 
 expect is_name("شیرین") and not is_name("two\nlines")
+
+// The saved files
 
 test "the film and a page for each dawn are saved" with scenarios {
   with_tool(() => {
@@ -97,13 +143,6 @@ test "the film and a page for each dawn are saved" with scenarios {
     expect saved.starts_with("<svg ") and saved.ends_with("</svg>\n")
     expect saved.contains("begin='0s;film.end' dur='69000ms'")
     expect read_file("out/dawn-2.svg") is some(page) and page.contains("Night 2: cloudy")
-  })
-}
-
-test "the last line gives the folder just as it was typed" with scenarios {
-  with_tool(() => {
-    expect run_command("a/./b -n 1 --every 270").stdout
-      .ends_with("Open a/./b/film.svg in a browser to watch.\n")
   })
 }
 
@@ -231,44 +270,4 @@ test "two runs at once leave one season's notebook, and not a mix" with scenario
   with_tool(() => {
     check_concurrent("out -n 1 --every 270 --keeper Ada", "out -n 1 --every 270 --seed 2")
   })
-}
-
-test "a rival's name that's pasted with a no-break space takes that rival's pool" with scenarios {
-  with_tool(() => {
-    printed = run_command("-n 1 --every 270 --keeper Shirin\u{a0}").stdout
-    expect printed.lines()[3].ends_with(" Shirin: 3 mm layers, 60 min rests, 3 m wall, clay bed")
-    expect printed.contains("Golnar")
-  })
-}
-
-fn lineup_for(name: Str) -> List<Keeper> {
-  Options {
-    folder: none,
-    keeper: name,
-    layer: none,
-    rest: none,
-    wall: none,
-    bed: none,
-    kept: none,
-  }.lineup()
-}
-
-// Spaces of several widths, and marks that have none.
-const spaces: List<Text> = ["", " ", "\u{a0}", "\u{2009}", "\u{202f}", "\u{3000}"]
-const unseen: List<Text> = ["", "\u{ad}", "\u{200b}", "\u{200c}", "\u{2060}", "\u{feff}"]
-
-test "a name that looks just like a rival's takes that rival's pool, and no other" {
-  (pool, space, mark) = (each(0..4), each(spaces), each(unseen))
-  name = rivals[pool].name
-  typed = each("{space}{mark}{name}", "{name}{space}{mark}", "{name[..2]}{mark}{name[2..]}{space}")
-  for at, keeper in lineup_for(typed) { expect (keeper == rivals[at]) == (at != pool) }
-}
-
-test "a name with nothing to see is refused" {
-  expect not is_name("{each(unseen)}{each(spaces)}{each(unseen)}")
-}
-
-test "a name keeps the marks that its spelling needs" {
-  name = each("علی\u{200c}رضا", "葛\u{e0100}", "Zoe\u{308}", "Shirin II")
-  expect lineup_for(name).map(keeper => keeper.name) == ["Bahram", "Shirin", "Kaveh", name]
 }
