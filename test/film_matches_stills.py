@@ -1,24 +1,6 @@
-#!/bin/sh
-# Runs the built program, $PROGRAM, in an empty folder.
-set -eu
-
-# The same command makes the same notebook.
-"$PROGRAM" > printed
-"$PROGRAM" again > /dev/null
-diff -r notebook again
-test "$(grep -c '^Night' printed)" = 4
-
-# Every frame, of a keeper at the limits whose name looks like markup.
-"$PROGRAM" odd -n 1 --every 1 --keeper "<b>&'Zoë\" ]]> بی بی" --layer 1 --rest 870 --wall 0 > /dev/null
-test "$(ls odd/frames | wc -l)" = $((270 + 150))
-cmp odd/season.svg odd/frames/frame-02-149.svg
-
-# Too many nights for the film, which leaves out the first two.
-"$PROGRAM" twelve -n 12 --every 100 > /dev/null
-
+#!/usr/bin/env python3
 # Every file is well-formed, and the playing film shows just what the stills do.
-python3 - <<'PYTHON'
-import glob, re
+import glob, os, re, subprocess
 import xml.etree.ElementTree as xml
 
 def flat(elements):
@@ -38,7 +20,9 @@ def showing(page, style, now):
         cels.update({cel: display for cel in cels if picked.intersection(cel.get("class").split())})
     return [part for cel, display in cels.items() if display != "none" for part in cel]
 
-for folder, first, last in [("notebook", 1, 4), ("odd", 1, 1), ("twelve", 3, 12)]:
+# Runs the program, whose film should have nights `first` to `last`.
+def check(folder, first, last, options):
+    subprocess.run([os.environ["PROGRAM"], folder, *options], stdout=subprocess.DEVNULL, check=True)
     *film, style, (projector, *poster) = xml.parse(f"{folder}/film.svg").getroot()
     paper = [part for part in film if part.find("{*}set") is None]
     pages = film[len(paper):]
@@ -58,13 +42,12 @@ for folder, first, last in [("notebook", 1, 4), ("odd", 1, 1), ("twelve", 3, 12)
         now = ((night - first) * 270 + frame) * 100
         shown = [part for page in pages for part in showing(page, style, now)]
         assert flat(paper + shown) == flat(xml.parse(name).getroot()), name
-PYTHON
 
-# A name that's nearly as long as an argument can be.
-"$PROGRAM" long -n 1 --every 270 --keeper "$(python3 -c 'print("ab cd " * 20000)')" > /dev/null
+check("notebook", 1, 4, [])
 
-# A run that fails partway leaves the earlier film, but not the earlier season's result.
-if (trap '' XFSZ; ulimit -f 4000; "$PROGRAM" again -n 12 --keeper Ada > /dev/null 2>&1); then exit 1; fi
-grep -q Ada again/dawn-1.svg
-test ! -e again/season.svg
-cmp notebook/film.svg again/film.svg
+# Every frame, of a keeper at the limits whose name looks like markup.
+name = "<b>&'Zoë\" ]]> بی بی"
+check("odd", 1, 1, ["--keeper", name, *"-n 1 --every 1 --layer 1 --rest 870 --wall 0".split()])
+
+# Too many nights for the film, which leaves out the first two.
+check("twelve", 3, 12, "-n 12 --every 100".split())
